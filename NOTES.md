@@ -1,0 +1,20 @@
+# Notes
+
+## Open questions
+- **Is the largest possible 16-bit sample 32767 or 32768?** We take 32767, and likewise at other
+  depths. So a sample of -32768 measures 0.0003 dB above zero, and a gain that keeps the peak under
+  0 dB can't clip on either side.
+- **Does a level exactly at a limit pass?** The spec says "within" the RMS range and "under" the
+  ceilings. So the ends of the RMS range pass, and a peak or a noise floor at its ceiling fails.
+- **Does "rounding" include the rounding of samples when the gain is applied?** We take it not to,
+  since that depends on the producer's editor and its dither. A gain is judged as an exact
+  multiplication, and is chosen to leave as much room as it can. Check the exported files again.
+
+## Rules that must always hold
+1. If I apply the recommended gain, every chapter meets every limit. Rounding hides no violation,
+   however small.
+2. I'm never told that no gain works when one does.
+3. When no gain works, I'm told every chapter and limit that's part of a conflict, and no others.
+4. The noise floor is the quietest stretch of the length I chose, at whatever sample it starts.
+5. RMS and peak count every sample in the file, each once.
+6. A file that can't be measured stops the run. I never get a verdict on part of my book.
