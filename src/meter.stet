@@ -23,13 +23,13 @@ pub spec fn is_peak(peak: Int, samples: [Sample]) -> Bool {
     and (peak == 0 or any sample in samples { sample == peak or sample == -peak })
 }
 
-// Says that no stretch of this length is quieter, wherever it starts.
-pub spec fn is_quietest(stretch: Stretch, samples: [Sample], window: Int) -> Bool {
+// Says that the stretch at `start` has this energy, and that none of its length has less.
+pub spec fn is_quietest(start: Int, energy: Int, samples: [Sample], window: Int) -> Bool {
   window >= 1
-    and stretch.start + window <= samples.size
-    and stretch.energy == energy_of(samples[stretch.start..stretch.start + window])
-    and every start in 0..=samples.size - window {
-      stretch.energy <= energy_of(samples[start..start + window])
+    and 0 <= start <= samples.size - window
+    and energy == energy_of(samples[start..start + window])
+    and every other in 0..=samples.size - window {
+      energy <= energy_of(samples[other..other + window])
     }
 }
 
@@ -37,7 +37,7 @@ pub spec fn measures(measurement: Measurement, samples: [Sample], window: Int) -
   measurement.count == samples.size
     and measurement.energy == energy_of(samples)
     and is_peak(measurement.peak, samples)
-    and is_quietest(measurement.quietest, samples, window)
+    and is_quietest(measurement.quietest.start, measurement.quietest.energy, samples, window)
 }
 
 pub type Meter {
@@ -56,7 +56,9 @@ pub type Meter {
   claim every i in 0..@recent.size { @recent[i] == @heard[@count - @recent.size + i] }
   claim @recent_energy == energy_of(@heard[@count - @recent.size..])
   claim (@quietest is none) == (@count < @window)
-  claim if @quietest is some(stretch) { is_quietest(stretch, @heard, @window) }
+  claim if @quietest is some(stretch) {
+    is_quietest(stretch.start, stretch.energy, @heard, @window)
+  }
 
 pub fn Meter.new(window: Window) -> Meter {
   claim result.window == window and result.heard == []

@@ -29,6 +29,13 @@ pub spec fn signed(bytes: [u8]) -> Int {
   if 2 * unsigned < pow256(bytes.size) { unsigned } else { unsigned - pow256(bytes.size) }
 }
 
+// Says that `bytes` holds exactly these samples.
+pub spec fn encodes(bytes: [u8], depth: Depth, samples: [Sample]) -> Bool {
+  bytes.size == samples.size * depth.bytes and every i in 0..samples.size {
+    samples[i] == signed(bytes[i * depth.bytes..i * depth.bytes + depth.bytes])
+  }
+}
+
 // Returns the sample that starts at the byte `at`.
 pub inline fn Depth.sample_at(self, bytes: [u8], at: Int) -> Sample {
   require 0 <= at <= bytes.size - @bytes

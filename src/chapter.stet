@@ -1,0 +1,119 @@
+// Reads a chapter's file, and works out its three sound.
+
+import io
+import system
+import ./decibels { Level, Ratio }
+import ./meter { Measurement, Meter, Window }
+import ./pcm { Depth, Sample }
+
+pub data Chapter {
+  rms: Level,
+  peak: Level,
+  noise: Level,
+  sample_count: Int,
+  quietest_start: Int,  // The first sample of the stretch that `noise` is the level of.
+  samples: ProofOnly<List<Sample>>,
+}
+
+// The reasons why a file that could be read can't be measured.
+pub table Unusable | message: LogLine {
+  has_header       | "this is a WAV file, and its header would be measured as sound"
+  partial_sample   | "the file ends partway through a sample. Is --bits right?"
+  too_short        | "the file is shorter than the --window that noise is measured over"
+}
+
+// Says that `level` is the RMS of `count` samples whose squares add up to `energy`.
+pub spec fn is_rms(level: Level, energy: Int, count: Int, depth: Depth) -> Bool {
+  level.ratio.energy == energy and level.ratio.full_scale == count * depth.largest * depth.largest
+}
+
+// Says that the chapter's levels are those of its samples.
+pub spec fn is_measured(chapter: Chapter, depth: Depth, window: Int) -> Bool {
+  samples = chapter.samples
+  chapter.sample_count == samples.size
+    and is_rms(chapter.rms, meter.energy_of(samples), samples.size, depth)
+    and (any peak: Int {
+      peak >= 0 and meter.is_peak(peak, samples) and is_rms(chapter.peak, peak * peak, 1, depth)
+    })
+    and is_rms(chapter.noise, chapter.noise.ratio.energy, window, depth)
+    and meter.is_quietest(chapter.quietest_start, chapter.noise.ratio.energy, samples, window)
+}
+
+pub fn read(path: Path, depth: Depth, window: Window) -> Chapter {
+  claim never uses files except [files.read]
+  claim if succeeds { is_measured(result, depth, window) }
+  claim every contents: List<u8> {
+    if succeeds and io.holds(path.display(), contents) {
+      pcm.encodes(contents, depth, result.samples)
+    }
+  }
+
+  var input = io.reader(path), sound = Meter(window)
+  _ = input.fill(12)
+  if is_wav(input.buffered()) { fail Unusable.has_header }
+
+  while input.fill(depth.bytes) >= depth.bytes {
+    invariant input.name == path.display() and input.end == system.no_limit
+    invariant sound.window == window
+    invariant every contents: List<u8> {
+      if io.holds(path.display(), contents) {
+        input.position() <= contents.size
+          and pcm.encodes(contents[..input.position()], depth, sound.heard)
+      }
+    }
+
+    used = add_samples(edit sound, input.buffered(), depth)
+    input.skip(used)
+  }
+
+  if not input.buffered().is_empty() { fail Unusable.partial_sample }
+  from_meter(sound, depth) else fail Unusable.too_short
+}
+
+fn is_wav(start: [u8]) -> Bool {
+  start.starts_with("RIFF") and start.size >= 12 and start[8..].starts_with("WAVE")
+}
+
+// Adds all the whole samples in `bytes`, and returns the number of bytes that they take.
+fn add_samples(edit sound: Meter, bytes: [u8], depth: Depth) -> Int {
+  claim 0 <= result <= bytes.size and sound.window == old sound.window
+  claim (old sound.heard).is_prefix_of(sound.heard)
+  claim pcm.encodes(bytes[..result], depth, sound.heard[old sound.count..])
+
+  var at = 0
+  while at <= bytes.size - depth.bytes {
+    invariant 0 <= at <= bytes.size and sound.window == old sound.window
+    invariant (old sound.heard).is_prefix_of(sound.heard)
+    invariant pcm.encodes(bytes[..at], depth, sound.heard[old sound.count..])
+
+    sound.add(depth.sample_at(bytes, at))
+    at += depth.bytes
+  }
+
+  at
+}
+
+// Returns none if the samples don't fill a window.
+pub fn from_meter(sound: Meter, depth: Depth) -> Chapter? {
+  claim (result is none) == (sound.count < sound.window)
+  claim if result is some(chapter) {
+    chapter.samples == sound.heard and is_measured(chapter, depth, sound.window)
+  }
+
+  Measurement { count, energy, peak, quietest } = try sound.measurement()
+  Chapter {
+    rms: rms_level(energy, count, depth),
+    peak: rms_level(i128(peak) * peak, 1, depth),
+    noise: rms_level(quietest.energy, sound.window, depth),
+    sample_count: count,
+    quietest_start: quietest.start,
+    samples: sound.heard,
+  }
+}
+
+fn rms_level(energy: i128, count: Int, depth: Depth) -> Level {
+  require energy >= 0, count >= 1
+  claim is_rms(result, energy, count, depth)
+
+  Level(Ratio { energy, full_scale: i128(count) * depth.largest * depth.largest })
+}

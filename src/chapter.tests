@@ -1,0 +1,37 @@
+import system { FakeDisk }
+
+with Fs, Disk, FileInfo, FileControl = FakeDisk.new()
+
+fn read_bytes(bytes: [u8], depth: Depth, window: Window) -> Chapter {
+  Fs.files["chapter"] = bytes
+  read("chapter", depth, window)
+}
+
+test "levels are relative to the largest sample" {
+  chapter = read_bytes([127, 0, 1, 0xff], :bits_8, 2)
+  expect chapter.rms.ratio == Ratio { energy: 127 * 127 + 2, full_scale: 4 * 127 * 127 }
+  expect chapter.peak.ratio == Ratio { energy: 127 * 127, full_scale: 127 * 127 }
+  expect chapter.noise.ratio == Ratio { energy: 1, full_scale: 2 * 127 * 127 }
+  expect chapter.sample_count == 4 and chapter.quietest_start == 1
+}
+
+test "samples and stretches may straddle the reader's chunks" {
+  // Chunks are powers of two, so sample 1365 has one byte in the first and two in the second.
+  var bytes = List<u8>()
+  for i in 0..3000 {
+    bytes.extend(if 1360 <= i < 1370 { [1, 1, 0] } else { [0, 0, 1] })
+  }
+
+  chapter = read_bytes(bytes, :bits_24, 10)
+  expect chapter.sample_count == 3000 and chapter.quietest_start == 1360
+  expect chapter.noise.ratio.energy == 10 * 257 * 257
+  expect chapter.rms.ratio.energy == 10 * 257 * 257 + 2990 * 65_536 * 65_536
+}
+
+test "a file that can't be measured is refused" {
+  expect read_bytes([], :bits_16, 1) fails Unusable.too_short
+  expect read_bytes([1, 0, 1, 0], :bits_16, 3) fails Unusable.too_short
+  expect read_bytes([1, 0, 1], :bits_16, 1) fails Unusable.partial_sample
+  expect read_bytes("RIFF....WAVEfmt ", :bits_16, 1) fails Unusable.has_header
+  expect read("missing", :bits_16, 1) fails io.Error { reason: :missing, .. }
+}
