@@ -1,0 +1,13 @@
+import ./chapter { Chapter }
+import ./limits { Limits }
+import ./meter { Meter }
+import ./pcm { Sample }
+
+pub const usual_limits = Limits { min_rms: -23, max_rms: -18, max_peak: -3, max_noise: -60 }
+
+// Measures 16-bit samples, with a window of one sample.
+pub fn chapter_of(samples: [Sample]) -> Chapter {
+  var sound = Meter(1)
+  for sample in samples { sound.add(sample) }
+  chapter.from_meter(sound, :bits_16) else panic("a test's chapter has samples")
+}

@@ -1,0 +1,73 @@
+// The publisher's limits, and the gains that each one allows a chapter.
+
+import ./chapter { Chapter }
+import ./decibels { Decibels, Level, excess }
+
+pub type Gain = Decimal(1)
+
+// A limit above 0 dB would let a gain clip the audio. The lower end is far below any level that a
+// file can have, and keeps the arithmetic in range.
+pub type Threshold = Decibels where -1000 <= it <= 0, "must be from -1000 to 0 dB"
+
+pub data Limits {
+  min_rms: Threshold,
+  max_rms: Threshold,
+  max_peak: Threshold,
+  max_noise: Threshold,
+}
+
+pub type Limit = min_rms | max_rms | max_peak | max_noise
+
+// Says that a chapter's true level meets a limit after a gain of this many tenths of a decibel. A
+// gain adds to every level, which is the same as taking it off the threshold.
+pub spec fn meets(chapter: Chapter, limits: Limits, limit: Limit, tenths: Int) -> Bool {
+  match limit {
+    :min_rms => excess(chapter.rms.ratio, limits.min_rms.units - 10 * tenths) >= 0
+    :max_rms => excess(chapter.rms.ratio, limits.max_rms.units - 10 * tenths) <= 0
+    :max_peak => excess(chapter.peak.ratio, limits.max_peak.units - 10 * tenths) < 0
+    :max_noise => excess(chapter.noise.ratio, limits.max_noise.units - 10 * tenths) < 0
+  }
+}
+
+// A set of gains. Only silence, which no gain changes, allows everything or nothing.
+pub type Allowed = everything | nothing | at_least(Gain) | at_most(Gain)
+
+pub fn Allowed.has(self, gain: Gain) -> Bool {
+  match self {
+    :everything => true
+    :nothing => false
+    :at_least(lowest) => gain >= lowest
+    :at_most(highest) => gain <= highest
+  }
+}
+
+pub fn Limits.allowed(self, chapter: Chapter, limit: Limit) -> Allowed {
+  claim every gain: Gain { result.has(gain) == meets(chapter, self, limit, gain.units) } by {
+    decibels.compares_exactly(chapter.rms, @min_rms.units - 10 * gain.units)
+    decibels.compares_exactly(chapter.rms, @max_rms.units - 10 * gain.units)
+    decibels.compares_exactly(chapter.peak, @max_peak.units - 10 * gain.units)
+    decibels.compares_exactly(chapter.noise, @max_noise.units - 10 * gain.units)
+  }
+
+  match limit {
+    :min_rms => reaching(chapter.rms, @min_rms)
+    :max_rms => not_above(chapter.rms, @max_rms)
+    :max_peak => under(chapter.peak, @max_peak)
+    :max_noise => under(chapter.noise, @max_noise)
+  }
+}
+
+fn reaching(level: Level, floor: Threshold) -> Allowed {
+  rounded = level.rounded else return :nothing
+  :at_least(Gain.units((floor - rounded.down).units.ceil_div(10)))
+}
+
+fn not_above(level: Level, ceiling: Threshold) -> Allowed {
+  rounded = level.rounded else return :everything
+  :at_most(Gain.units((ceiling - rounded.up).units.floor_div(10)))
+}
+
+fn under(level: Level, ceiling: Threshold) -> Allowed {
+  rounded = level.rounded else return :everything
+  :at_most(Gain.units((ceiling - 0.01 - rounded.down).units.floor_div(10)))
+}

@@ -1,0 +1,24 @@
+// Converts between times and numbers of samples.
+
+import ./meter { Window }
+
+pub type SampleRate = Int where it >= 1, "must be at least 1"
+
+// Returns the fewest samples that last at least `length`, or none if that's no samples or more than
+// any file could hold.
+pub fn window_of(length: Duration, rate: SampleRate) -> Window? {
+  claim if result is some(window) {
+    (window - 1) * 1_000_000 < length.micros() * rate <= window * 1_000_000
+  }
+
+  Window.of(try length.micros().mul_div(rate, 1_000_000, :ceiling))
+}
+
+// Returns the time that these samples take, as minutes, seconds and whole milliseconds.
+pub fn clock_time(samples: Int, rate: SampleRate) -> Text {
+  require samples >= 0
+
+  seconds = samples / rate
+  milliseconds = Int(i128(samples % rate) * 1000 / rate)
+  "{seconds / 60}:{(seconds % 60).zero_pad(2)}.{milliseconds.zero_pad(3)}"
+}
