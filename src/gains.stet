@@ -1,5 +1,7 @@
 // Finds the gains that put a whole book within its limits.
 
+part proofs/gains
+
 import ./chapter { Chapter }
 import ./decibels { excess }
 import ./limits { Allowed, Gain, Limit, Limits, meets }
@@ -20,13 +22,16 @@ pub spec fn is_accurate(demand: Demand, book: [Chapter], limits: Limits) -> Bool
   }
 }
 
-fn demands_of(book: [Chapter], limits: Limits) -> List<Demand> {
-  claim every demand in result { is_accurate(demand, book, limits) }
-  claim every index in 0..book.size {
+spec fn lists_all(demands: [Demand], book: [Chapter], limits: Limits) -> Bool {
+  (every demand in demands { is_accurate(demand, book, limits) }) and every index in 0..book.size {
     every limit: Limit {
-      any demand in result { demand.chapter == index and demand.limit == limit }
+      any demand in demands { demand.chapter == index and demand.limit == limit }
     }
   }
+}
+
+fn demands_of(book: [Chapter], limits: Limits) -> List<Demand> {
+  claim lists_all(result, book, limits)
 
   var demands = List<Demand>()
   for index, chapter in book {
@@ -107,6 +112,90 @@ pub fn Span.best(self) -> Gain {
   }
 
   if @has(0) { 0 } else { @lowest + (@highest - @lowest).div(2, :floor) }
+}
+
+spec fn can_meet(chapter: Chapter, limits: Limits, limit: Limit) -> Bool {
+  any gain: Gain { meets(chapter, limits, limit, gain.units) }
+}
+
+spec fn can_meet_both(
+  a: Chapter,
+  a_limit: Limit,
+  b: Chapter,
+  b_limit: Limit,
+  limits: Limits,
+) -> Bool {
+  any gain: Gain {
+    meets(a, limits, a_limit, gain.units) and meets(b, limits, b_limit, gain.units)
+  }
+}
+
+// Says that a chapter can never meet a limit, or can't at any gain that meets some other limit
+// which could be met by itself.
+pub spec fn is_in_conflict(
+  chapter: Chapter,
+  limit: Limit,
+  book: [Chapter],
+  limits: Limits,
+) -> Bool {
+  not can_meet(chapter, limits, limit) or any other in book {
+    any other_limit: Limit {
+      can_meet(other, limits, other_limit)
+        and not can_meet_both(chapter, limit, other, other_limit, limits)
+    }
+  }
+}
+
+// Returns each demand that's part of a conflict, in the book's order.
+pub fn conflicts(book: [Chapter], limits: Limits) -> List<Demand> {
+  claim every demand in result {
+    is_accurate(demand, book, limits)
+      and is_in_conflict(book[demand.chapter], demand.limit, book, limits)
+  }
+
+  claim every index in 0..book.size {
+    every limit: Limit {
+      if is_in_conflict(book[index], limit, book, limits) {
+        any demand in result { demand.chapter == index and demand.limit == limit }
+      }
+    }
+  }
+
+  // If no gain passes, there's always something to show for it.
+  claim if result.is_empty() {
+    any gain: Gain { passes(book, limits, gain) }
+  }
+
+  demands = demands_of(book, limits)
+  span = tightest(demands)
+  prove every demand in demands {
+    clashes(demand.allowed, span)
+      == is_in_conflict(book[demand.chapter], demand.limit, book, limits)
+  } by {
+    if clashes(demand.allowed, span) {
+      clash_is_conflict(demand, demands, span, book, limits)
+    } else {
+      conflict_is_clash(demand, demands, span, book, limits)
+    }
+  }
+
+  prove if demands.all(demand => not clashes(demand.allowed, span)) {
+    passes(book, limits, span.lowest)
+  } by {
+    no_clash_passes(demands, span, book, limits)
+  }
+
+  demands.filter(demand => clashes(demand.allowed, span))
+}
+
+// A demand conflicts with another just if it conflicts with the tightest on the opposite side.
+fn clashes(allowed: Allowed, tightest_bounds: Span) -> Bool {
+  match allowed {
+    :everything => false
+    :nothing => true
+    :at_least(gain) => gain > tightest_bounds.highest
+    :at_most(gain) => gain < tightest_bounds.lowest
+  }
 }
 
 // Whatever the limits are, a gain that passes clips no chapter, and lets no blank one through.

@@ -26,3 +26,32 @@ test "the best gain is no change, or else the middle one" {
   expect Span { lowest: 1.0, highest: 1.1 }.best() == 1.0
   expect Span { lowest: -1.1, highest: -1.0 }.best() == -1.1
 }
+
+test "a conflict names the chapters on both sides, and no bystander" {
+  expect conflicts([middling(), quiet()], usual_limits) == []
+
+  in_between = chapter_of([4500, -300, 10])  // -1.0 to 3.9
+  expect conflicts([quiet(), chapter_of([6000, -300, 10]), in_between], usual_limits) == [
+    Demand { chapter: 0, limit: :min_rms, allowed: :at_least(2.5) },
+    Demand { chapter: 1, limit: :max_rms, allowed: :at_most(1.5) },
+  ]
+}
+
+test "a conflict names more than its worst offenders" {
+  expect conflicts([middling(), loud(), quiet()], usual_limits).map(demand => demand.chapter)
+    == [0, 1, 2]
+}
+
+test "a chapter can conflict with itself" {
+  expect conflicts([chapter_of([3000, -300, 30])], usual_limits) == [
+    Demand { chapter: 0, limit: :min_rms, allowed: :at_least(2.5) },
+    Demand { chapter: 0, limit: :max_noise, allowed: :at_most(0.7) },
+  ]
+}
+
+test "a blank chapter neither blames the others nor hides their conflicts" {
+  silent = Demand { chapter: 0, limit: :min_rms, allowed: :nothing }
+  expect conflicts([blank()], usual_limits) == [silent]
+  expect conflicts([blank(), middling()], usual_limits) == [silent]
+  expect conflicts([blank(), middling(), loud()], usual_limits).size == 3
+}
