@@ -14,7 +14,7 @@ pub data Limits {
   max_rms: Threshold,
   max_peak: Threshold,
   max_noise: Threshold,
-}
+} where min_rms <= max_rms
 
 pub type Limit = min_rms | max_rms | max_peak | max_noise
 

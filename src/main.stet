@@ -1,24 +1,44 @@
 import cli
 import io
 import ./chapter { Chapter }
+import ./gains
+import ./limits { Limits, Threshold }
 import ./pcm { Depth }
 import ./report
 import ./timing { SampleRate }
 
-// Measures audiobook chapters. Each file is one channel of raw, signed, little-endian samples.
+// Measures audiobook chapters, and finds one gain that puts them all within the limits.
+// Each file is one channel of raw, signed, little-endian samples.
 data Options {
   files: Files,
   rate: SampleRate,          // samples per second
   bits: Int,                 // bits per sample: 8, 16, 24 or 32
+  min_rms: Threshold,        // the lowest RMS that passes, such as -23
+  max_rms: Threshold,        // the highest RMS that passes, such as -18
+  max_peak: Threshold,       // the ceiling that peaks must be under, such as -3
+  max_noise: Threshold,      // the ceiling that the noise floor must be under, such as -60
   window: Duration = 500ms,  // the length of the stretch that noise is measured over
-}
+} where min_rms <= max_rms, "--min-rms is above --max-rms"
 
-Options is cli.Cli { files as "FILE", rate as "--rate HZ" }
+Options is cli.Cli {
+  files as "FILE",
+  rate as "--rate HZ",
+  min_rms as "--min-rms DB",
+  max_rms as "--max-rms DB",
+  max_peak as "--max-peak DB",
+  max_noise as "--max-noise DB"
+}
 
 type Files = List<cli.File> where it.size > 0
 
+fn Options.limits(self) -> Limits {
+  Limits { min_rms: @min_rms, max_rms: @max_rms, max_peak: @max_peak, max_noise: @max_noise }
+}
+
 const program = "levelcheck"
 
+const gain_found: u8 = 0
+const no_gain: u8 = 1
 const bad_input: u8 = 2
 const output_lost: u8 = 3
 
@@ -30,7 +50,7 @@ fn main() -> u8 {
   window = timing.window_of(options.window, options.rate)
     else return refuse("--window must be longer than zero, and short enough to fit in a file")
 
-  var chapters = List<Chapter>()
+  var book = List<Chapter>()
   for file in options.files {
     measured = chapter.read(file.path(), depth, window) catch e {
       return match e {
@@ -39,13 +59,19 @@ fn main() -> u8 {
       }
     }
 
-    chapters.push(measured)
+    book.push(measured)
   }
 
   names = options.files.map(file => "{file}")
-  io.write_stdout(report.measurements(names, chapters, options.rate)) catch e {
+  publisher = options.limits()
+  (exit_code, verdict) = match gains.passing(book, publisher) {
+    some(span) => (gain_found, report.recommendation(span))
+    none => (no_gain, report.conflicts(names, gains.conflicts(book, publisher), publisher))
+  }
+
+  io.write_stdout("{report.measurements(names, book, options.rate)}\n{verdict}") catch e {
     return io.report(output_lost, "levelcheck: the report is incomplete: {e}")
   }
 
-  0
+  exit_code
 }

@@ -2,6 +2,9 @@
 import server/scenarios { CommandResult, run_command, write_file }
 
 const format = "--rate 10 --bits 16"
+const usual_limits = "--min-rms -23 --max-rms -18 --max-peak -3 --max-noise -60"
+
+fn check(arguments: Str) -> CommandResult { run_command("{format} {usual_limits} {arguments}") }
 
 fn with_tool(scene: fn()) { scenarios.run(main, autostart: false, scene) }
 
@@ -22,18 +25,70 @@ fn refusal(message: Str) -> CommandResult {
 
 fn misuse(message: Str) -> CommandResult { refusal("{message} (see --help)") }
 
-test "each chapter is measured" with scenarios {
+// Returns what follows the table of measurements.
+fn verdict(result: CommandResult) -> Text {
+  (_, rest) = result.stdout.cut_text("\n\n")
+  rest else panic("a report has a verdict")
+}
+
+test "a quiet book gets the gain in the middle of those that pass" with scenarios {
   with_tool(() => {
-    write_chapter("one", speech: 3000, peak: 12_000, noise: 10)
-    write_chapter("blank", speech: 0, peak: 0, noise: 0)
-    expect run_command("{format} one blank") == CommandResult {
+    write_chapter("one", speech: 1500, peak: 6000, noise: 10)
+    write_chapter("two", speech: 2000, peak: 7000, noise: 15)
+    expect check("one two") == CommandResult {
       stdout: """
         Chapter    Length  RMS dB  Peak dB  Noise dB  Quietest at
-        one      0:04.000  -19.80    -8.73    -70.31     0:01.300
-        blank    0:04.000    -inf     -inf      -inf     0:00.000
+        one      0:04.000  -25.82   -14.75    -70.31     0:01.300
+        two      0:04.000  -23.66   -13.41    -66.79     0:01.300
+
+        Recommended gain: +4.2 dB
+        Every chapter meets every limit at any gain from +2.9 dB to +5.6 dB.
 
         """,
     }
+  })
+}
+
+test "a book that passes is left alone" with scenarios {
+  with_tool(() => {
+    write_chapter("one", speech: 3000, peak: 12_000, noise: 10)
+    expect verdict(check("one")) == """
+      Recommended gain: 0.0 dB (no change)
+      Every chapter meets every limit at any gain from -3.2 dB to +1.7 dB.
+
+      """
+  })
+}
+
+test "a single gain is enough" with scenarios {
+  with_tool(() => {
+    write_chapter("one", speech: 3000, peak: 12_000, noise: 47)
+    expect verdict(check("one"))
+      == "Recommended gain: -3.2 dB\nEvery chapter meets every limit at that gain, and at no other.\n"
+  })
+}
+
+test "a conflict names its chapters and limits, worst first" with scenarios {
+  with_tool(() => {
+    write_chapter("soft", speech: 2000, peak: 7000, noise: 10)
+    write_chapter("softer", speech: 1500, peak: 6000, noise: 10)
+    write_chapter("harsh", speech: 2000, peak: 30_000, noise: 33)
+    write_chapter("blank", speech: 0, peak: 0, noise: 0)
+
+    result = check("soft softer harsh blank")
+    expect result.exit_code == 1 and result.stderr == ""
+    expect verdict(result) == """
+      No gain in whole tenths of a decibel meets every limit. These conflict:
+
+      Chapter  Limit                   Gain needed
+      blank    RMS at least -23.00 dB  none is enough, since the chapter is silent
+      softer   RMS at least -23.00 dB  +2.9 dB or higher
+      soft     RMS at least -23.00 dB  +0.7 dB or higher
+      harsh    peak under -3.00 dB     -2.3 dB or lower
+      harsh    RMS at most -18.00 dB   -1.9 dB or lower
+      harsh    noise under -60.00 dB   -0.1 dB or lower
+
+      """
   })
 }
 
@@ -44,22 +99,37 @@ test "a file that can't be measured stops the run, and nothing is reported" with
     write_file("empty", "")
     write_file("wav", "RIFF....WAVEfmt ")
 
-    expect run_command("{format} one missing") == refusal("missing: no such file or folder")
-    expect run_command("{format} one odd")
+    expect check("one missing") == refusal("missing: no such file or folder")
+    expect check("one odd")
       == refusal("odd: the file ends partway through a sample. Is --bits right?")
-    expect run_command("{format} one empty")
+    expect check("one empty")
       == refusal("empty: the file is shorter than the --window that noise is measured over")
-    expect run_command("{format} one wav")
+    expect check("one wav")
       == refusal("wav: this is a WAV file, and its header would be measured as sound")
   })
 }
 
 test "a wrong format is refused" with scenarios {
   with_tool(() => {
-    expect run_command("--rate 10 --bits 12 one") == misuse("--bits must be 8, 16, 24 or 32")
-    expect run_command("--rate 0 --bits 16 one") == misuse("--rate: must be at least 1")
-    expect run_command("{format} --window 0s one")
+    expect run_command("--rate 10 --bits 12 {usual_limits} one")
+      == misuse("--bits must be 8, 16, 24 or 32")
+    expect run_command("--rate 0 --bits 16 {usual_limits} one")
+      == misuse("--rate: must be at least 1")
+    expect check("--window 0s one")
       == misuse("--window must be longer than zero, and short enough to fit in a file")
-    expect run_command(format) == misuse("too few arguments for FILE...: expected at least 1")
+    expect check("") == misuse("too few arguments for FILE...: expected at least 1")
+  })
+}
+
+test "a wrong limit is refused, and never rounded" with scenarios {
+  with_tool(() => {
+    others = "{format} --max-rms -18 --max-noise -60 one"
+    expect run_command("{others} --min-rms -17 --max-peak -3")
+      == misuse("--min-rms is above --max-rms")
+    expect run_command("{others} --min-rms -23 --max-peak 3")
+      == misuse("--max-peak: must be from -1000 to 0 dB")
+    expect run_command("{others} --min-rms -23 --max-peak -3.004")
+      == misuse("--max-peak has to be a number with at most 2 decimal places")
+    expect run_command("{others} --min-rms -23") == misuse("--max-peak is needed")
   })
 }

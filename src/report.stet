@@ -3,6 +3,8 @@
 import unicode
 import ./chapter { Chapter }
 import ./decibels { Level }
+import ./gains { Demand, Span }
+import ./limits { Allowed, Gain, Limit, Limits }
 import ./timing { SampleRate, clock_time }
 
 // `names` has the name of each chapter, in the same order.
@@ -28,4 +30,60 @@ pub fn measurements(names: [Text], chapters: [Chapter], rate: SampleRate) -> Tex
 
 fn level_text(level: Level) -> Text {
   if level.rounded is some(rounded) { "{rounded.nearest}" } else { "-inf" }
+}
+
+pub fn recommendation(span: Span) -> Text {
+  require span.lowest <= span.highest
+
+  best = span.best()
+  advice = if best == 0 { "0.0 dB (no change)" } else { gain_text(best) }
+  range = if span.lowest == span.highest {
+    "at that gain, and at no other"
+  } else {
+    "at any gain from {gain_text(span.lowest)} to {gain_text(span.highest)}"
+  }
+
+  "Recommended gain: {advice}\nEvery chapter meets every limit {range}.\n"
+}
+
+pub fn conflicts(names: [Text], demands: [Demand], limits: Limits) -> Text {
+  var rows: List<List<Text>> = [["Chapter", "Limit", "Gain needed"]]
+  for demand in demands.sorted_by(demand => worst_first(demand.allowed)) {
+    rows.push([names[demand.chapter], limit_text(demand.limit, limits), need_text(demand.allowed)])
+  }
+
+  "No gain in whole tenths of a decibel meets every limit. These conflict:\n\n"
+    + unicode.format_table(rows, [])
+}
+
+// Groups demands by the way that they pull, with the one that pulls hardest first in each group.
+fn worst_first(allowed: Allowed) -> (Int, Gain) {
+  match allowed {
+    :nothing => (0, 0)
+    :at_least(gain) => (1, -gain)
+    :at_most(gain) => (2, gain)
+    :everything => (3, 0)
+  }
+}
+
+fn limit_text(limit: Limit, limits: Limits) -> Text {
+  match limit {
+    :min_rms => "RMS at least {limits.min_rms} dB"
+    :max_rms => "RMS at most {limits.max_rms} dB"
+    :max_peak => "peak under {limits.max_peak} dB"
+    :max_noise => "noise under {limits.max_noise} dB"
+  }
+}
+
+fn need_text(allowed: Allowed) -> Text {
+  match allowed {
+    :nothing => "none is enough, since the chapter is silent"
+    :at_least(gain) => "{gain_text(gain)} or higher"
+    :at_most(gain) => "{gain_text(gain)} or lower"
+    :everything => "any"
+  }
+}
+
+fn gain_text(gain: Gain) -> Text {
+  if gain > 0 { "+{gain} dB" } else { "{gain} dB" }
 }
