@@ -1,7 +1,7 @@
-// The publisher's limits, and the gains that each one allows a chapter.
+// The publisher's limits, the gains that each one allows a chapter, and how to round next to one.
 
 import ./chapter { Chapter }
-import ./decibels { Decibels, Level, excess }
+import ./decibels { Decibels, Level, Rounded, excess }
 
 pub type Gain = Decimal(1)
 
@@ -70,4 +70,66 @@ fn not_above(level: Level, ceiling: Threshold) -> Allowed {
 fn under(level: Level, ceiling: Threshold) -> Allowed {
   rounded = level.rounded else return :everything
   :at_most(Gain.units((ceiling - 0.01 - rounded.down).units.floor_div(10)))
+}
+
+// Says that a number, taken at face value, meets a limit.
+pub spec fn seems_to_meet(printed: Decibels, limits: Limits, limit: Limit) -> Bool {
+  match limit {
+    :min_rms => printed >= limits.min_rms
+    :max_rms => printed <= limits.max_rms
+    :max_peak => printed < limits.max_peak
+    :max_noise => printed < limits.max_noise
+  }
+}
+
+// Says that `printed` is `level`, rounded one way or the other, or is none for silence.
+pub spec fn is_rounding(printed: Decibels?, level: Level) -> Bool {
+  match level.rounded {
+    none => printed is none
+    some(rounded) => printed == rounded.down or printed == rounded.up
+  }
+}
+
+// A chapter's levels as they're printed. Silence is none.
+pub data Readings { rms: Decibels?, peak: Decibels?, noise: Decibels? }
+
+pub spec fn Readings.judged_by(self, limit: Limit) -> Decibels? {
+  match limit {
+    :min_rms | :max_rms => @rms
+    :max_peak => @peak
+    :max_noise => @noise
+  }
+}
+
+// Rounds each level to the nearest hundredth, unless that would put it on the wrong side of a
+// limit.
+pub fn Limits.readings(self, chapter: Chapter) -> Readings {
+  claim is_rounding(result.rms, chapter.rms)
+  claim is_rounding(result.peak, chapter.peak) and is_rounding(result.noise, chapter.noise)
+  claim every limit: Limit {
+    if result.judged_by(limit) is some(printed) {
+      seems_to_meet(printed, self, limit) == meets(chapter, self, limit, 0)
+    }
+  } by {
+    decibels.compares_exactly(chapter.rms, @min_rms.units)
+    decibels.compares_exactly(chapter.rms, @max_rms.units)
+    decibels.compares_exactly(chapter.peak, @max_peak.units)
+    decibels.compares_exactly(chapter.noise, @max_noise.units)
+  }
+
+  Readings {
+    rms: chapter.rms.rounded.map(level => round_for_range(level, @min_rms, @max_rms)),
+    peak: chapter.peak.rounded.map(level => round_for_ceiling(level, @max_peak)),
+    noise: chapter.noise.rounded.map(level => round_for_ceiling(level, @max_noise)),
+  }
+}
+
+fn round_for_range(level: Rounded, low: Threshold, high: Threshold) -> Decibels {
+  if level.down < low <= level.nearest { return level.down }
+  if level.nearest <= high < level.up { return level.up }
+  level.nearest
+}
+
+fn round_for_ceiling(level: Rounded, ceiling: Threshold) -> Decibels {
+  if level.down < ceiling <= level.nearest { level.down } else { level.nearest }
 }

@@ -26,3 +26,14 @@ test "silence is under every ceiling, and never loud enough" {
   expect all_allowed(usual_limits, chapter_of([0, 0]))
     == [:nothing, :everything, :everything, :everything]
 }
+
+test "a printed level is on the same side of each limit as the true one" {
+  just_over = chapter_of([-32_768])
+  just_under = chapter_of([32_766])
+  expect usual_limits.readings(just_over) == Readings { rms: 0, peak: 0, noise: 0 }
+  expect usual_limits.readings(just_under) == Readings { rms: 0, peak: 0, noise: 0 }
+
+  at_zero = Limits { min_rms: 0, max_rms: 0, max_peak: 0, max_noise: 0 }
+  expect at_zero.readings(just_over) == Readings { rms: 0.01, peak: 0, noise: 0 }
+  expect at_zero.readings(just_under) == Readings { rms: -0.01, peak: -0.01, noise: -0.01 }
+}

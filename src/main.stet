@@ -69,7 +69,8 @@ fn main() -> u8 {
     none => (no_gain, report.conflicts(names, gains.conflicts(book, publisher), publisher))
   }
 
-  io.write_stdout("{report.measurements(names, book, options.rate)}\n{verdict}") catch e {
+  measurements = report.measurements(names, book, publisher, options.rate)
+  io.write_stdout("{measurements}\n{verdict}") catch e {
     return io.report(output_lost, "levelcheck: the report is incomplete: {e}")
   }
 

@@ -37,9 +37,9 @@ test "a quiet book gets the gain in the middle of those that pass" with scenario
     write_chapter("two", speech: 2000, peak: 7000, noise: 15)
     expect check("one two") == CommandResult {
       stdout: """
-        Chapter    Length  RMS dB  Peak dB  Noise dB  Quietest at
-        one      0:04.000  -25.82   -14.75    -70.31     0:01.300
-        two      0:04.000  -23.66   -13.41    -66.79     0:01.300
+        Chapter    Length  RMS dB  Peak dB  Noise dB  Quietest at  With no gain
+        one      0:04.000  -25.82   -14.75    -70.31     0:01.300  RMS too low
+        two      0:04.000  -23.66   -13.41    -66.79     0:01.300  RMS too low
 
         Recommended gain: +4.2 dB
         Every chapter meets every limit at any gain from +2.9 dB to +5.6 dB.
@@ -88,6 +88,26 @@ test "a conflict names its chapters and limits, worst first" with scenarios {
       harsh    RMS at most -18.00 dB   -1.9 dB or lower
       harsh    noise under -60.00 dB   -0.1 dB or lower
 
+      """
+  })
+}
+
+test "the table says which limits each chapter breaks, and explains silence" with scenarios {
+  with_tool(() => {
+    write_chapter("harsh", speech: 2000, peak: 30_000, noise: 33)
+    write_chapter("gated", speech: 3000, peak: 12_000, noise: 0)
+    write_chapter("blank", speech: 0, peak: 0, noise: 0)
+
+    // Its RMS is -17.9988 dB and its peak is -3.0001 dB, so both are nearest to their limits.
+    write_chapter("close", speech: 2049, peak: 23_197, noise: 10)
+
+    expect check("harsh gated blank close").stdout.cut_text("\n\n").0 == """
+      Chapter    Length  RMS dB  Peak dB  Noise dB  Quietest at  With no gain
+      harsh    0:04.000  -16.18    -0.77    -59.94     0:01.300  RMS too high, peak too high, noise too high
+      gated    0:04.000  -19.80    -8.73      -inf     0:01.300  passes
+      blank    0:04.000    -inf     -inf      -inf     0:00.000  RMS too low
+      close    0:04.000  -17.99    -3.01    -70.31     0:01.300  RMS too high
+      A noise floor of -inf is pure silence. It passes, but says nothing of the room's noise.
       """
   })
 }

@@ -2,34 +2,55 @@
 
 import unicode
 import ./chapter { Chapter }
-import ./decibels { Level }
+import ./decibels { Decibels }
 import ./gains { Demand, Span }
 import ./limits { Allowed, Gain, Limit, Limits }
 import ./timing { SampleRate, clock_time }
 
 // `names` has the name of each chapter, in the same order.
-pub fn measurements(names: [Text], chapters: [Chapter], rate: SampleRate) -> Text {
-  require names.size == chapters.size
+pub fn measurements(names: [Text], book: [Chapter], limits: Limits, rate: SampleRate) -> Text {
+  require names.size == book.size
 
   var rows: List<List<Text>> = [
-    ["Chapter", "Length", "RMS dB", "Peak dB", "Noise dB", "Quietest at"],
+    ["Chapter", "Length", "RMS dB", "Peak dB", "Noise dB", "Quietest at", "With no gain"],
   ]
-  for index, measured in chapters {
+  for index, measured in book {
+    readings = limits.readings(measured)
     rows.push([
       names[index],
       clock_time(measured.sample_count, rate),
-      level_text(measured.rms),
-      level_text(measured.peak),
-      level_text(measured.noise),
+      reading_text(readings.rms),
+      reading_text(readings.peak),
+      reading_text(readings.noise),
       clock_time(measured.quietest_start, rate),
+      status_text(measured, limits),
     ])
   }
 
-  unicode.format_table(rows, [:left, :right, :right, :right, :right, :right])
+  var text = unicode.format_table(rows, [:left, :right, :right, :right, :right, :right])
+  if book.any(measured => measured.noise.rounded is none) {
+    text.add(
+      "A noise floor of -inf is pure silence. It passes, but says nothing of the room's noise.\n"
+    )
+  }
+
+  text
 }
 
-fn level_text(level: Level) -> Text {
-  if level.rounded is some(rounded) { "{rounded.nearest}" } else { "-inf" }
+fn reading_text(reading: Decibels?) -> Text {
+  if reading is some(level) { "{level}" } else { "-inf" }
+}
+
+fn status_text(measured: Chapter, limits: Limits) -> Text {
+  broken = Limit.all.filter(limit => not limits.allowed(measured, limit).has(0))
+  if broken.is_empty() { "passes" } else { broken.map(limit => violation(limit)).join(", ") }
+}
+
+table violation(limit: Limit) -> Str {
+  :min_rms   => "RMS too low"
+  :max_rms   => "RMS too high"
+  :max_peak  => "peak too high"
+  :max_noise => "noise too high"
 }
 
 pub fn recommendation(span: Span) -> Text {
