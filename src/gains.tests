@@ -1,3 +1,4 @@
+import ./decibels { Decibels }
 import ./helpers { chapter_of, usual_limits }
 
 // These are the gains that the usual limits allow each chapter.
@@ -54,4 +55,65 @@ test "a blank chapter neither blames the others nor hides their conflicts" {
   expect conflicts([blank()], usual_limits) == [silent]
   expect conflicts([blank(), middling()], usual_limits) == [silent]
   expect conflicts([blank(), middling(), loud()], usual_limits).size == 3
+}
+
+// The model follows the spec's words: it scales the samples in floats, and measures them again. The
+// window is one sample, as in `chapter_of`.
+fn model_meets(samples: [i32], limits: Limits, limit: Limit, tenths: Int) -> Bool {
+  factor = F64(10).pow(F64(tenths) / 200.0)
+  sizes = samples.map(sample => (F64(sample) * factor).abs())
+  var squares = 0.0
+  for size in sizes { squares += size * size }
+
+  rms = model_decibels((squares / F64(sizes.size)).sqrt())
+  match limit {
+    :min_rms => rms >= F64(limits.min_rms)
+    :max_rms => rms <= F64(limits.max_rms)
+    :max_peak => sizes.all(size => model_decibels(size) < F64(limits.max_peak))
+    :max_noise => sizes.any(size => model_decibels(size) < F64(limits.max_noise))
+  }
+}
+
+fn model_decibels(amplitude: F64) -> F64 { 20.0 * (amplitude / 32_767.0).log10() }
+
+// At these sizes some books pass, and any limit can be in conflict. Floats can't judge a level
+// that's exactly at a limit, so limits.tests has those cases.
+data Take { speech: u8, peak: u8, noise: u8 }
+
+fn Take.samples(self) -> List<i32> {
+  var samples = List.filled(40, 2000 + 8 * i32(@speech))
+  samples.extend([-80 * i32(@peak), i32(@noise) / 6])
+  samples
+}
+
+// The gains, in tenths, at which the model says that a chapter meets a limit.
+data Trial { chapter: Size, limit: Limit, gains: Set<Int> }
+
+test "agrees with trying every gain on the samples" (
+  first: Take,
+  second: Take,
+  third: Take,
+  nudge: u8,
+) {
+  takes = [first.samples(), second.samples(), third.samples()]
+  limits = Limits { ..usual_limits, min_rms: Decibels.units(-2300 + nudge) }
+  book = takes.map(samples => chapter_of(samples))
+
+  // Every take is too quiet at -12 dB, and too loud at +12 dB.
+  tried = List.filled_by(241, i => i - 120)
+  var trials = List<Trial>()
+  for index, samples in takes {
+    for limit in Limit.all {
+      met = tried.filter(tenths => model_meets(samples, limits, limit, tenths))
+      trials.push(Trial { chapter: index, limit, gains: Set.of(met) })
+    }
+  }
+
+  span = passing(book, limits)
+  expect tried.filter(tenths => span is some(found) and found.has(Gain.units(tenths)))
+    == tried.filter(tenths => trials.all(trial => trial.gains.has(tenths)))
+
+  blamed = trials.filter(trial => trials.any(other => not trial.gains.has_any(other.gains)))
+  expect conflicts(book, limits).map(demand => (demand.chapter, demand.limit))
+    == blamed.map(trial => (trial.chapter, trial.limit))
 }
