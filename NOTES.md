@@ -18,3 +18,19 @@
 4. The noise floor is the quietest stretch of the length I chose, at whatever sample it starts.
 5. RMS and peak count every sample in the file, each once.
 6. A file that can't be measured stops the run. I never get a verdict on part of my book.
+
+## Other rules
+- Pure silence has the level `-inf`. It's under every ceiling, so a window of digital silence passes
+  as a noise floor, and the report points that out. A wholly silent chapter can never reach the RMS
+  range, and is listed as a conflict by itself.
+- A file is refused if it's shorter than the window, ends partway through a sample, or begins with a
+  WAV header. The run stops at the first such file.
+- A limit has to be from -1000 to 0 dB, since a higher one would allow clipping. One with more than
+  two decimal places is refused, and not rounded.
+- The window is rounded up to a whole number of samples. Of equally quiet stretches, the first is
+  reported. Times are cut to whole milliseconds.
+- A printed level is the nearest hundredth, unless that's on the wrong side of a limit. So an RMS of
+  -17.999 dB prints as -17.99 if the most allowed is -18.
+- Of two middle gains, the lower is recommended.
+- Conflicts list silent chapters first, then those that need more gain, and then those that need
+  less, with the worst first in each group.
