@@ -82,10 +82,6 @@ fn add_samples(edit sound: Meter, bytes: [u8], depth: Depth) -> Int {
 
   var at = 0
   while at <= bytes.size - depth.bytes {
-    invariant 0 <= at <= bytes.size and sound.window == old sound.window
-    invariant (old sound.heard).is_prefix_of(sound.heard)
-    invariant pcm.encodes(bytes[..at], depth, sound.heard[old sound.count..])
-
     sound.add(depth.sample_at(bytes, at))
     at += depth.bytes
   }

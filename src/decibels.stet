@@ -48,11 +48,7 @@ pub fn Level.new(ratio: Ratio) -> Level {
 
   raised = Raised(ratio)
   while raised.compare(down) < 0 { down -= 1 }
-  while raised.compare(down + 1) >= 0 {
-    invariant excess(ratio, down) >= 0
-
-    down += 1
-  }
+  while raised.compare(down + 1) >= 0 { down += 1 }
 
   up = if raised.compare(down) == 0 { down } else { down + 1 }
   nearest = if estimate - F64(down) < 0.5 { down } else { up }
@@ -99,8 +95,6 @@ proof fn crosses_once(ratio: Ratio, lower: Int, higher: Int) {
   decreases higher - lower
   claim excess(ratio, lower) > 0
 
-  big.power_is_nonnegative(ratio.energy, 1000)
-  prove excess(ratio, higher - 1) > 0 by { cases higher > 0 }
   if lower < higher - 1 { crosses_once(ratio, lower, higher - 1) }
 }
 

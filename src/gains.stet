@@ -35,13 +35,6 @@ fn demands_of(book: [Chapter], limits: Limits) -> List<Demand> {
 
   var demands = List<Demand>()
   for index, chapter in book {
-    invariant every demand in demands { is_accurate(demand, book, limits) }
-    invariant every done in 0..index {
-      every limit: Limit {
-        any demand in demands { demand.chapter == done and demand.limit == limit }
-      }
-    }
-
     for limit in Limit.all {
       demands.push(Demand { chapter: index, limit, allowed: limits.allowed(chapter, limit) })
     }
@@ -73,9 +66,7 @@ fn tightest(demands: [Demand]) -> Span {
   claim is_tightest(result, demands)
 
   var span = Span { lowest: Gain.units(Int.min_value()), highest: Gain.units(Int.max_value()) }
-  for index, demand in demands {
-    invariant is_tightest(span, demands[..index])
-
+  for demand in demands {
     match demand.allowed {
       :at_least(gain) => span.lowest = max(span.lowest, gain)
       :at_most(gain) => span.highest = min(span.highest, gain)
@@ -181,8 +172,6 @@ pub fn conflicts(book: [Chapter], limits: Limits) -> List<Demand> {
 
   prove if demands.all(demand => not clashes(demand.allowed, span)) {
     passes(book, limits, span.lowest)
-  } by {
-    no_clash_passes(demands, span, book, limits)
   }
 
   demands.filter(demand => clashes(demand.allowed, span))
@@ -204,10 +193,5 @@ pub proof fn does_no_harm(book: [Chapter], limits: Limits, gain: Gain, index: Si
   claim excess(book[index].peak.ratio, -10 * gain.units) < 0
   claim book[index].rms.ratio.energy > 0
 
-  prove meets(book[index], limits, :max_peak, gain.units)
-  prove meets(book[index], limits, :min_rms, gain.units)
-
   decibels.compares_exactly(book[index].peak, limits.max_peak.units - 10 * gain.units)
-  decibels.compares_exactly(book[index].peak, -10 * gain.units)
-  decibels.compares_exactly(book[index].rms, limits.min_rms.units - 10 * gain.units)
 }

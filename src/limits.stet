@@ -43,6 +43,7 @@ pub fn Allowed.has(self, gain: Gain) -> Bool {
 
 pub fn Limits.allowed(self, chapter: Chapter, limit: Limit) -> Allowed {
   claim every gain: Gain { result.has(gain) == meets(chapter, self, limit, gain.units) } by {
+    // For each limit, the rounded level gives the same answer as the true one.
     decibels.compares_exactly(chapter.rms, @min_rms.units - 10 * gain.units)
     decibels.compares_exactly(chapter.rms, @max_rms.units - 10 * gain.units)
     decibels.compares_exactly(chapter.peak, @max_peak.units - 10 * gain.units)
@@ -111,6 +112,7 @@ pub fn Limits.readings(self, chapter: Chapter) -> Readings {
       seems_to_meet(printed, self, limit) == meets(chapter, self, limit, 0)
     }
   } by {
+    // For each limit, `down` and `up` tell which side of it the true level is on.
     decibels.compares_exactly(chapter.rms, @min_rms.units)
     decibels.compares_exactly(chapter.rms, @max_rms.units)
     decibels.compares_exactly(chapter.peak, @max_peak.units)

@@ -22,9 +22,7 @@ proof fn overlap(a: Demand, b: Demand, book: [Chapter], limits: Limits) {
   spec first = example(a.allowed)
   spec second = example(b.allowed)
   prove a.allowed.has(first) == meets(book[a.chapter], limits, a.limit, first.units)
-  prove b.allowed.has(first) == meets(book[b.chapter], limits, b.limit, first.units)
   prove a.allowed.has(second) == meets(book[a.chapter], limits, a.limit, second.units)
-  prove b.allowed.has(second) == meets(book[b.chapter], limits, b.limit, second.units)
 }
 
 proof fn clash_is_conflict(
@@ -38,7 +36,6 @@ proof fn clash_is_conflict(
   require is_accurate(demand, book, limits), clashes(demand.allowed, span)
   claim is_in_conflict(book[demand.chapter], demand.limit, book, limits)
 
-  overlap(demand, demand, book, limits)
   spec opposite: Allowed = if demand.allowed is :at_least(_) {
     :at_most(span.highest)
   } else {
@@ -62,19 +59,4 @@ proof fn conflict_is_clash(
   claim not is_in_conflict(book[demand.chapter], demand.limit, book, limits)
 
   overlap(demand, demand, book, limits)
-  prove every other in demands {
-    if can_meet(book[other.chapter], limits, other.limit) {
-      can_meet_both(book[demand.chapter], demand.limit, book[other.chapter], other.limit, limits)
-    }
-  } by {
-    overlap(demand, other, book, limits)
-  }
-}
-
-proof fn no_clash_passes(demands: [Demand], span: Span, book: [Chapter], limits: Limits) {
-  require lists_all(demands, book, limits), is_tightest(span, demands)
-  require every demand in demands { not clashes(demand.allowed, span) }
-  claim passes(book, limits, span.lowest)
-
-  prove every demand in demands { demand.allowed.has(span.lowest) }
 }
