@@ -112,6 +112,57 @@ test "the table says which limits each chapter breaks, and explains silence" wit
   })
 }
 
+// Writes forty seconds of audio whose pauses get louder as they get longer.
+fn write_pauses(name: Str) {
+  var bytes = List<u8>()
+  for (count, size) in [(7, 5000), (2, 3), (10, 5000), (5, 10), (9, 5000), (20, 20), (11, 5000)] {
+    for _ in 0..count { bytes.put_le16(u16(size)) }
+  }
+
+  for i in 0..336 {
+    bytes.put_le16(if i < 150 { 40 } else { 5000 })
+  }
+
+  write_file(name, bytes)
+}
+
+// Returns the noise floor of the first chapter, and when it starts.
+fn first_noise(result: CommandResult) -> Text {
+  result.stdout.lines()[1].words().list()[4..6].join(" at ")
+}
+
+test "the noise floor is measured over the --window" with scenarios {
+  with_tool(() => {
+    write_pauses("one")
+    expect first_noise(check("--window 1us one")) == "-80.77 at 0:00.700"
+    expect first_noise(check("--window 200ms one")) == "-80.77 at 0:00.700"
+    expect first_noise(check("--window 201ms one")) == "-70.31 at 0:01.900"
+    expect first_noise(check("one")) == "-70.31 at 0:01.900"
+    expect first_noise(check("--window 501ms one")) == "-64.29 at 0:03.300"
+    expect first_noise(check("--window 2s one")) == "-64.29 at 0:03.300"
+    expect first_noise(check("--window 2.1s one")) == "-58.27 at 0:06.400"
+    expect first_noise(check("--window 15s one")) == "-58.27 at 0:06.400"
+
+    // This is the whole file, so it's the same as the RMS.
+    expect first_noise(check("--window 40s one")) == "-18.87 at 0:00.000"
+    expect check("--window 40.001s one")
+      == refusal("one: the file is shorter than the --window that noise is measured over")
+  })
+}
+
+test "the --window can decide the verdict" with scenarios {
+  with_tool(() => {
+    write_pauses("one")
+    expect verdict(check("--window 15s one")) == """
+      Recommended gain: -3.0 dB
+      Every chapter meets every limit at any gain from -4.1 dB to -1.8 dB.
+
+      """
+
+    expect check("--window 15.1s one").exit_code == 1
+  })
+}
+
 test "a file that can't be measured stops the run, and nothing is reported" with scenarios {
   with_tool(() => {
     write_chapter("one", speech: 3000, peak: 12_000, noise: 10)

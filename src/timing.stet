@@ -7,6 +7,7 @@ pub type SampleRate = Int where it >= 1, "must be at least 1"
 // Returns the fewest samples that last at least `length`, or none if that's no samples or more than
 // any file could hold.
 pub fn window_of(length: Duration, rate: SampleRate) -> Window? {
+  claim (result is not none) == (0 < length.micros() * rate <= Int.max_value() * 1_000_000)
   claim if result is some(window) {
     (window - 1) * 1_000_000 < length.micros() * rate <= window * 1_000_000
   }
