@@ -1,4 +1,4 @@
-// Reads a chapter's file, and works out its three sound.
+// Reads a chapter's file, and works out its three levels.
 
 import io
 import system
@@ -39,6 +39,19 @@ pub spec fn is_measured(chapter: Chapter, depth: Depth, window: Int) -> Bool {
     and meter.is_quietest(chapter.quietest_start, chapter.noise.ratio.energy, samples, window)
 }
 
+// A WAV header is "RIFF", four bytes of size, and "WAVE".
+spec fn has_wav_header(contents: [u8]) -> Bool {
+  contents.size >= 12 and contents[..4] == "RIFF".bytes and contents[8..12] == "WAVE".bytes
+}
+
+// Why a file with these contents can't be measured, or none if it can.
+pub spec fn problem_with(contents: [u8], depth: Depth, window: Int) -> Unusable? {
+  if has_wav_header(contents) { return :has_header }
+  if contents.size % depth.bytes != 0 { return :partial_sample }
+  if contents.size < window * depth.bytes { return :too_short }
+  none
+}
+
 pub fn read(path: Path, depth: Depth, window: Window) -> Chapter {
   claim never uses files except [files.read]
   claim if succeeds { is_measured(result, depth, window) }
@@ -47,6 +60,21 @@ pub fn read(path: Path, depth: Depth, window: Window) -> Chapter {
       pcm.encodes(contents, depth, result.samples)
     }
   }
+
+  // A file that can be read is refused just if it has a problem, and for that problem.
+  claim every contents: List<u8> {
+    if io.holds(path.display(), contents) {
+      fails io.Error or match problem_with(contents, depth, window) {
+        none => succeeds
+        some(:has_header) => fails Unusable.has_header
+        some(:partial_sample) => fails Unusable.partial_sample
+        some(:too_short) => fails Unusable.too_short
+      }
+    }
+  }
+
+  // An io.Error is never made up, or hidden.
+  claim (fails io.Error) == (io.reader failed _ or io.Reader.fill failed _)
 
   var input = io.reader(path), sound = Meter(window)
   _ = input.fill(12)

@@ -35,3 +35,28 @@ test "a file that can't be measured is refused" {
   expect read_bytes("RIFF....WAVEfmt ", :bits_16, 1) fails Unusable.has_header
   expect read("missing", :bits_16, 1) fails io.Error { reason: :missing, .. }
 }
+
+test "audio that only resembles a WAV header is measured" {
+  audio =
+    each("RIFF", "RIFF....WAV", "RIFF....WAVe", "RIFF....AVI ", "RIFf....WAVE", ".RIFF....WAVE")
+  expect read_bytes(audio, :bits_8, 1).sample_count == audio.size
+}
+
+test "a WAV header is refused even with nothing after it" {
+  expect read_bytes("RIFF....WAVE", each(Depth.all), 1) fails Unusable.has_header
+}
+
+test "a file is measured just if it's whole samples that fill the window" {
+  (depth, sample_size) = each((Depth.bits_8, 1), (:bits_16, 2), (:bits_24, 3), (:bits_32, 4))
+  window = each(1, 2, 5)
+  for size in 0..=24 {
+    bytes = List.filled(size, u8(7))
+    if size % sample_size != 0 {
+      expect read_bytes(bytes, depth, window) fails Unusable.partial_sample
+    } else if size / sample_size < window {
+      expect read_bytes(bytes, depth, window) fails Unusable.too_short
+    } else {
+      expect read_bytes(bytes, depth, window).sample_count == size / sample_size
+    }
+  }
+}

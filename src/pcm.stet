@@ -12,6 +12,7 @@ pub table Depth | bytes: Int | largest: Int {
 }
 
 pub fn Depth.of_bits(bits: Int) -> Depth? {
+  claim (result is not none) == (bits is 8 | 16 | 24 | 32)
   claim if result is some(depth) { 8 * depth.bytes == bits }
 
   match bits {
