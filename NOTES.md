@@ -24,7 +24,8 @@
   as a noise floor, and the report points that out. A wholly silent chapter can never reach the RMS
   range, and is listed as a conflict by itself.
 - A file is refused if it's shorter than the window, ends partway through a sample, or begins with a
-  WAV header. The run stops at the first such file.
+  WAV header: `RIFF`, `RF64`, `BW64` or `RIFX`, any four bytes, and `WAVE`. Any other file that can be
+  read is measured, so another format's header counts as sound. The run stops at the first refusal.
 - A limit has to be from -1000 to 0 dB, since a higher one would allow clipping. One with more than
   two decimal places is refused, and not rounded.
 - The window is rounded up to a whole number of samples. Of equally quiet stretches, the first is

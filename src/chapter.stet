@@ -39,9 +39,15 @@ pub spec fn is_measured(chapter: Chapter, depth: Depth, window: Int) -> Bool {
     and meter.is_quietest(chapter.quietest_start, chapter.noise.ratio.energy, samples, window)
 }
 
-// A WAV header is "RIFF", four bytes of size, and "WAVE".
+// A WAV header is a tag, four bytes of size, and "WAVE". The usual tag is "RIFF". "RF64" and "BW64"
+// allow files of over 4 GB, and "RIFX" is big-endian.
 spec fn has_wav_header(contents: [u8]) -> Bool {
-  contents.size >= 12 and contents[..4] == "RIFF".bytes and contents[8..12] == "WAVE".bytes
+  contents.size >= 12
+    and contents[8..12] == "WAVE".bytes
+    and (contents[..4] == "RIFF".bytes
+      or contents[..4] == "RF64".bytes
+      or contents[..4] == "BW64".bytes
+      or contents[..4] == "RIFX".bytes)
 }
 
 // Why a file with these contents can't be measured, or none if it can.
@@ -99,7 +105,9 @@ pub fn read(path: Path, depth: Depth, window: Window) -> Chapter {
 }
 
 fn is_wav(start: [u8]) -> Bool {
-  start.starts_with("RIFF") and start.size >= 12 and start[8..].starts_with("WAVE")
+  start.size >= 12
+    and start[8..].starts_with("WAVE")
+    and ["RIFF", "RF64", "BW64", "RIFX"].any(tag => start.starts_with(tag))
 }
 
 // Adds all the whole samples in `bytes`, and returns the number of bytes that they take.

@@ -46,6 +46,12 @@ test "a WAV header is refused even with nothing after it" {
   expect read_bytes("RIFF....WAVE", each(Depth.all), 1) fails Unusable.has_header
 }
 
+test "the 64-bit and big-endian forms of WAV are refused too" {
+  tag = each("RF64", "BW64", "RIFX")
+  expect read_bytes("{tag}....WAVEds64", :bits_16, 1) fails Unusable.has_header
+  expect read_bytes("{tag}....wave", :bits_16, 1).sample_count == 6
+}
+
 test "a file is measured just if it's whole samples that fill the window" {
   (depth, sample_size) = each((Depth.bits_8, 1), (:bits_16, 2), (:bits_24, 3), (:bits_32, 4))
   window = each(1, 2, 5)
