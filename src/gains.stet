@@ -30,8 +30,17 @@ spec fn lists_all(demands: [Demand], book: [Chapter], limits: Limits) -> Bool {
   }
 }
 
+// Says that the demands are in the book's order, and so that none is repeated.
+spec fn is_in_order(demands: [Demand]) -> Bool {
+  every later in 0..demands.size {
+    every earlier in 0..later { position(demands[earlier]) < position(demands[later]) }
+  }
+}
+
+spec fn position(demand: Demand) -> Int { demand.chapter * Limit.all.size + Int(demand.limit) }
+
 fn demands_of(book: [Chapter], limits: Limits) -> List<Demand> {
-  claim lists_all(result, book, limits)
+  claim lists_all(result, book, limits) and is_in_order(result)
 
   var demands = List<Demand>()
   for index, chapter in book {
@@ -77,13 +86,18 @@ fn tightest(demands: [Demand]) -> Span {
   span
 }
 
+// Says that the span has every gain that passes, and no other.
+pub spec fn is_passing_range(span: Span, book: [Chapter], limits: Limits) -> Bool {
+  span.lowest <= span.highest and every gain: Gain { span.has(gain) == passes(book, limits, gain) }
+}
+
 // Returns all the gains that pass, or none if there aren't any.
 pub fn passing(book: [Chapter], limits: Limits) -> Span? {
   claim every gain: Gain {
     passes(book, limits, gain) == (result is some(span) and span.has(gain))
   }
 
-  claim if result is some(span) { span.lowest <= span.highest }
+  claim if result is some(span) { is_passing_range(span, book, limits) }
 
   demands = demands_of(book, limits)
   span = tightest(demands)
@@ -137,20 +151,25 @@ pub spec fn is_in_conflict(
   }
 }
 
-// Returns each demand that's part of a conflict, in the book's order.
-pub fn conflicts(book: [Chapter], limits: Limits) -> List<Demand> {
-  claim every demand in result {
-    is_accurate(demand, book, limits)
-      and is_in_conflict(book[demand.chapter], demand.limit, book, limits)
-  }
-
-  claim every index in 0..book.size {
-    every limit: Limit {
-      if is_in_conflict(book[index], limit, book, limits) {
-        any demand in result { demand.chapter == index and demand.limit == limit }
+// Says that these are all the demands that are part of a conflict, each once, and no others.
+pub spec fn lists_conflicts(demands: [Demand], book: [Chapter], limits: Limits) -> Bool {
+  is_in_order(demands)
+    and (every demand in demands {
+      is_accurate(demand, book, limits)
+        and is_in_conflict(book[demand.chapter], demand.limit, book, limits)
+    })
+    and every index in 0..book.size {
+      every limit: Limit {
+        if is_in_conflict(book[index], limit, book, limits) {
+          any demand in demands { demand.chapter == index and demand.limit == limit }
+        }
       }
     }
-  }
+}
+
+// Returns each demand that's part of a conflict, in the book's order.
+pub fn conflicts(book: [Chapter], limits: Limits) -> List<Demand> {
+  claim lists_conflicts(result, book, limits)
 
   // If no gain passes, there's always something to show for it.
   claim if result.is_empty() {
