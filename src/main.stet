@@ -64,15 +64,11 @@ fn main() -> u8 {
 
   names = options.files.map(file => "{file}")
   publisher = options.limits()
-  (exit_code, verdict) = match gains.passing(book, publisher) {
-    some(span) => (gain_found, report.recommendation(span))
-    none => (no_gain, report.conflicts(names, gains.conflicts(book, publisher), publisher))
-  }
-
+  verdict = report.verdict(names, book, publisher)
   measurements = report.measurements(names, book, publisher, options.rate)
-  io.write_stdout("{measurements}\n{verdict}") catch e {
+  io.write_stdout("{measurements}\n{verdict.text}") catch e {
     return io.report(output_lost, "levelcheck: the report is incomplete: {e}")
   }
 
-  exit_code
+  if verdict.has_gain { gain_found } else { no_gain }
 }

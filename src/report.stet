@@ -5,6 +5,7 @@ import ./chapter { Chapter }
 import ./decibels { Decibels }
 import ./gains { Demand, Span }
 import ./limits { Allowed, Gain, Limit, Limits }
+import ./promises
 import ./timing { SampleRate, clock_time }
 
 // `names` has the name of each chapter, in the same order.
@@ -53,8 +54,29 @@ table violation(limit: Limit) -> Str {
   :max_noise => "noise too high"
 }
 
-pub fn recommendation(span: Span) -> Text {
+// The last part of the report, and whether it recommends a gain.
+pub data Verdict { has_gain: Bool, text: Text }
+
+pub fn verdict(names: [Text], book: [Chapter], limits: Limits) -> Verdict {
+  require names.size == book.size
+  claim result.has_gain == any gain: Gain { gains.passes(book, limits, gain) }
+  claim if result.has_gain { promises.recommends_gain(result.text.bytes, book, limits) }
+
+  match gains.passing(book, limits) {
+    some(span) => {
+      prove gains.passes(book, limits, span.lowest)
+      Verdict { has_gain: true, text: recommendation(span) }
+    }
+    none => Verdict {
+      has_gain: false,
+      text: conflicts(names, gains.conflicts(book, limits), limits),
+    }
+  }
+}
+
+fn recommendation(span: Span) -> Text {
   require span.lowest <= span.highest
+  claim result.bytes == promises.advice_line(span.best()) + promises.range_line(span)
 
   best = span.best()
   advice = if best == 0 { "0.0 dB (no change)" } else { gain_text(best) }
@@ -67,7 +89,7 @@ pub fn recommendation(span: Span) -> Text {
   "Recommended gain: {advice}\nEvery chapter meets every limit {range}.\n"
 }
 
-pub fn conflicts(names: [Text], demands: [Demand], limits: Limits) -> Text {
+fn conflicts(names: [Text], demands: [Demand], limits: Limits) -> Text {
   var rows: List<List<Text>> = [["Chapter", "Limit", "Gain needed"]]
   for demand in demands.sorted_by(demand => worst_first(demand.allowed)) {
     rows.push([names[demand.chapter], limit_text(demand.limit, limits), need_text(demand.allowed)])
