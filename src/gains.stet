@@ -12,6 +12,10 @@ pub spec fn passes(book: [Chapter], limits: Limits, gain: Gain) -> Bool {
   }
 }
 
+pub spec fn can_pass(book: [Chapter], limits: Limits) -> Bool {
+  any gain: Gain { passes(book, limits, gain) }
+}
+
 // What one limit asks of the gain, for the chapter at one position in the book.
 pub data Demand { chapter: Size, limit: Limit, allowed: Allowed }
 
@@ -172,9 +176,7 @@ pub fn conflicts(book: [Chapter], limits: Limits) -> List<Demand> {
   claim lists_conflicts(result, book, limits)
 
   // If no gain passes, there's always something to show for it.
-  claim if result.is_empty() {
-    any gain: Gain { passes(book, limits, gain) }
-  }
+  claim if result.is_empty() { can_pass(book, limits) }
 
   demands = demands_of(book, limits)
   span = tightest(demands)

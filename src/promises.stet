@@ -2,12 +2,22 @@
 // built. It spells the words out again on purpose, so that a slip in report.stet isn't made here
 // too.
 
+import unicode
 import ./chapter { Chapter }
-import ./gains { Span }
-import ./limits { Gain, Limits }
+import ./gains { Demand, Span }
+import ./limits { Allowed, Gain, Limit, Limits }
+
+// Says that `text` recommends a gain if any passes, and otherwise says why none does.
+pub spec fn is_verdict(text: [u8], names: [Text], book: [Chapter], limits: Limits) -> Bool {
+  if gains.can_pass(book, limits) {
+    recommends_gain(text, book, limits)
+  } else {
+    explains_conflicts(text, names, book, limits)
+  }
+}
 
 // Says that `text` recommends a gain that passes, and gives the range of all that do.
-pub spec fn recommends_gain(text: [u8], book: [Chapter], limits: Limits) -> Bool {
+spec fn recommends_gain(text: [u8], book: [Chapter], limits: Limits) -> Bool {
   any span: Span {
     gains.is_passing_range(span, book, limits)
       and gains.passes(book, limits, span.best())
@@ -32,4 +42,75 @@ pub spec fn range_line(span: Span) -> [u8] {
 
 spec fn signed(gain: Gain) -> [u8] {
   if gain <= 0 { "{gain} dB".bytes } else { "+{gain} dB".bytes }
+}
+
+// Says that `text` has a line for each chapter and limit that's part of a conflict, and no other.
+spec fn explains_conflicts(text: [u8], names: [Text], book: [Chapter], limits: Limits) -> Bool {
+  any demands: List<Demand> {
+    not demands.is_empty()
+      and gains.lists_conflicts(demands, book, limits)
+      and is_conflict_table(text, names, demands, limits)
+  }
+}
+
+pub spec fn is_conflict_table(
+  text: [u8],
+  names: [Text],
+  demands: [Demand],
+  limits: Limits,
+) -> Bool {
+  any rows: List<List<Text>> {
+    text
+        == "No gain in whole tenths of a decibel meets every limit. These conflict:\n\n".bytes
+          + unicode.format_table(rows, []).bytes
+      and any shown: List<Demand> {
+        is_permutation(shown, demands)
+          and is_worst_first(shown)
+          and are_conflict_rows(rows, names, shown, limits)
+      }
+  }
+}
+
+pub spec fn is_worst_first(demands: [Demand]) -> Bool {
+  every index in 1..demands.size {
+    match (demands[index - 1].allowed, demands[index].allowed) {
+      (:at_least(first), :at_least(second)) => first >= second
+      (:at_most(first), :at_most(second)) => first <= second
+      (:nothing, _) | (:at_least(_), :at_most(_)) | (_, :everything) => true
+      else => false
+    }
+  }
+}
+
+// Says that below the headings there's one row for each demand.
+pub spec fn are_conflict_rows(
+  rows: [List<Text>],
+  names: [Text],
+  demands: [Demand],
+  limits: Limits,
+) -> Bool {
+  rows.size == 1 + demands.size and every index, demand in demands {
+    rows[1 + index] is [name, limit, need]
+      and names.get(demand.chapter) == name
+      and limit.bytes == limit_words(demand.limit, limits)
+      and need.bytes == need_words(demand.allowed)
+  }
+}
+
+spec fn limit_words(limit: Limit, limits: Limits) -> [u8] {
+  match limit {
+    :min_rms => "RMS at least {limits.min_rms} dB".bytes
+    :max_rms => "RMS at most {limits.max_rms} dB".bytes
+    :max_peak => "peak under {limits.max_peak} dB".bytes
+    :max_noise => "noise under {limits.max_noise} dB".bytes
+  }
+}
+
+spec fn need_words(allowed: Allowed) -> [u8] {
+  match allowed {
+    :everything => "any".bytes
+    :nothing => "none is enough, since the chapter is silent".bytes
+    :at_least(gain) => signed(gain) + " or higher".bytes
+    :at_most(gain) => signed(gain) + " or lower".bytes
+  }
 }

@@ -59,8 +59,8 @@ pub data Verdict { has_gain: Bool, text: Text }
 
 pub fn verdict(names: [Text], book: [Chapter], limits: Limits) -> Verdict {
   require names.size == book.size
-  claim result.has_gain == any gain: Gain { gains.passes(book, limits, gain) }
-  claim if result.has_gain { promises.recommends_gain(result.text.bytes, book, limits) }
+  claim result.has_gain == gains.can_pass(book, limits)
+  claim promises.is_verdict(result.text.bytes, names, book, limits)
 
   match gains.passing(book, limits) {
     some(span) => {
@@ -90,11 +90,19 @@ fn recommendation(span: Span) -> Text {
 }
 
 fn conflicts(names: [Text], demands: [Demand], limits: Limits) -> Text {
+  claim promises.is_conflict_table(result.bytes, names, demands, limits)
+
   var rows: List<List<Text>> = [["Chapter", "Limit", "Gain needed"]]
-  for demand in demands.sorted_by(demand => worst_first(demand.allowed)) {
+  shown = demands.sorted_by(demand => worst_first(demand.allowed))
+  prove promises.is_worst_first(shown)
+  for index, demand in shown {
+    invariant promises.are_conflict_rows(rows, names, shown[..index], limits)
+
     rows.push([names[demand.chapter], limit_text(demand.limit, limits), need_text(demand.allowed)])
   }
 
+  prove promises.are_conflict_rows(rows, names, shown, limits)
+  prove is_permutation(shown, demands)
   "No gain in whole tenths of a decibel meets every limit. These conflict:\n\n"
     + unicode.format_table(rows, [])
 }
