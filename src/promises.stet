@@ -4,8 +4,79 @@
 
 import unicode
 import ./chapter { Chapter }
+import ./decibels { Decibels }
 import ./gains { Demand, Span }
-import ./limits { Allowed, Gain, Limit, Limits }
+import ./limits { Allowed, Gain, Limit, Limits, meets }
+import ./timing { SampleRate, clock_time }
+
+// Says that `text` is a table with a row for each chapter in order, and then any note on silence.
+pub spec fn is_measurement_table(
+  text: [u8],
+  names: [Text],
+  book: [Chapter],
+  limits: Limits,
+  rate: SampleRate,
+) -> Bool {
+  any rows: List<List<Text>> {
+    are_chapter_rows(rows, names, book, limits, rate)
+      and text
+        == unicode.format_table(rows, [:left, :right, :right, :right, :right, :right]).bytes
+          + note_on_silence(book)
+  }
+}
+
+pub spec fn are_chapter_rows(
+  rows: [List<Text>],
+  names: [Text],
+  book: [Chapter],
+  limits: Limits,
+  rate: SampleRate,
+) -> Bool {
+  rows.size == 1 + book.size and book.size <= names.size and every index, measured in book {
+    is_chapter_row(rows[1 + index], names[index], measured, limits, rate)
+  }
+}
+
+// The claims on `Limits.readings` say how its numbers relate to the true levels. `clock_time` is
+// only tested.
+pub spec fn is_chapter_row(
+  row: [Text],
+  name: Str,
+  measured: Chapter,
+  limits: Limits,
+  rate: SampleRate,
+) -> Bool {
+  readings = limits.readings(measured)
+  row is [title, length, rms, peak, noise, quietest_at, status]
+    and title == name
+    and length == clock_time(measured.sample_count, rate)
+    and rms.bytes == level_words(readings.rms)
+    and peak.bytes == level_words(readings.peak)
+    and noise.bytes == level_words(readings.noise)
+    and quietest_at == clock_time(measured.quietest_start, rate)
+    and status.bytes == status_words(measured, limits)
+}
+
+spec fn level_words(level: Decibels?) -> [u8] {
+  match level {
+    none => "-inf".bytes
+    some(decibels) => "{decibels}".bytes
+  }
+}
+
+// Names each limit that the chapter's true levels break with no gain.
+pub spec fn status_words(measured: Chapter, limits: Limits) -> [u8] {
+  listed = (if meets(measured, limits, :min_rms, 0) { "".bytes } else { ", RMS too low".bytes })
+    + (if meets(measured, limits, :max_rms, 0) { "".bytes } else { ", RMS too high".bytes })
+    + (if meets(measured, limits, :max_peak, 0) { "".bytes } else { ", peak too high".bytes })
+    + (if meets(measured, limits, :max_noise, 0) { "".bytes } else { ", noise too high".bytes })
+  if listed.is_empty() { "passes".bytes } else { listed[2..] }
+}
+
+spec fn note_on_silence(book: [Chapter]) -> [u8] {
+  if every measured in book { measured.noise.ratio.energy > 0 } { return [] }
+  "A noise floor of -inf is pure silence. It passes, but says nothing of the room's noise.\n".bytes
+}
 
 // Says that `text` recommends a gain if any passes, and otherwise says why none does.
 pub spec fn is_verdict(text: [u8], names: [Text], book: [Chapter], limits: Limits) -> Bool {

@@ -11,23 +11,18 @@ import ./timing { SampleRate, clock_time }
 // `names` has the name of each chapter, in the same order.
 pub fn measurements(names: [Text], book: [Chapter], limits: Limits, rate: SampleRate) -> Text {
   require names.size == book.size
+  claim promises.is_measurement_table(result.bytes, names, book, limits, rate)
 
   var rows: List<List<Text>> = [
     ["Chapter", "Length", "RMS dB", "Peak dB", "Noise dB", "Quietest at", "With no gain"],
   ]
   for index, measured in book {
-    readings = limits.readings(measured)
-    rows.push([
-      names[index],
-      clock_time(measured.sample_count, rate),
-      reading_text(readings.rms),
-      reading_text(readings.peak),
-      reading_text(readings.noise),
-      clock_time(measured.quietest_start, rate),
-      status_text(measured, limits),
-    ])
+    invariant promises.are_chapter_rows(rows, names, book[..index], limits, rate)
+
+    rows.push(chapter_row(names[index], measured, limits, rate))
   }
 
+  prove promises.are_chapter_rows(rows, names, book, limits, rate)
   var text = unicode.format_table(rows, [:left, :right, :right, :right, :right, :right])
   if book.any(measured => measured.noise.rounded is none) {
     text.add(
@@ -38,11 +33,28 @@ pub fn measurements(names: [Text], book: [Chapter], limits: Limits, rate: Sample
   text
 }
 
+fn chapter_row(name: Str, measured: Chapter, limits: Limits, rate: SampleRate) -> List<Text> {
+  claim promises.is_chapter_row(result, name, measured, limits, rate)
+
+  readings = limits.readings(measured)
+  [
+    name,
+    clock_time(measured.sample_count, rate),
+    reading_text(readings.rms),
+    reading_text(readings.peak),
+    reading_text(readings.noise),
+    clock_time(measured.quietest_start, rate),
+    status_text(measured, limits),
+  ]
+}
+
 fn reading_text(reading: Decibels?) -> Text {
   if reading is some(level) { "{level}" } else { "-inf" }
 }
 
 fn status_text(measured: Chapter, limits: Limits) -> Text {
+  claim result.bytes == promises.status_words(measured, limits)
+
   broken = Limit.all.filter(limit => not limits.allowed(measured, limit).has(0))
   if broken.is_empty() { "passes" } else { broken.map(limit => violation(limit)).join(", ") }
 }
