@@ -13,7 +13,7 @@ pub data Chapter {
   sample_count: Int,
   quietest_start: Int,  // The first sample of the stretch that `noise` is the level of.
   samples: ProofOnly<List<Sample>>,
-}
+} where sample_count >= 0 and quietest_start >= 0
 
 // The reasons why a file that could be read can't be measured.
 pub table Unusable | message: LogLine {

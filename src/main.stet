@@ -3,7 +3,9 @@ import io
 import ./chapter { Chapter }
 import ./gains
 import ./limits { Limits, Threshold }
+import ./meter { Window }
 import ./pcm { Depth }
+import ./promises
 import ./report
 import ./timing { SampleRate }
 
@@ -44,31 +46,143 @@ const output_lost: u8 = 3
 
 fn refuse(message: LogLine) -> u8 { cli.report(cli.invalid(program, message)) }
 
+spec fn has_valid_format(options: Options) -> Bool {
+  options.bits is 8 | 16 | 24 | 32 and timing.is_valid_window(options.window, options.rate)
+}
+
+// Says that the options ask for this depth, and for a window of this many samples.
+spec fn asks_for(options: Options, depth: Depth, window: Int) -> Bool {
+  8 * depth.bytes == options.bits and timing.is_window_of(window, options.window, options.rate)
+}
+
+// Says that `book` has the measurements of these files, one for one, if they held still.
+spec fn is_book_of(book: [Chapter], files: [cli.File], depth: Depth, window: Int) -> Bool {
+  book.size == files.size and every index, measured in book {
+    chapter.is_measured(measured, depth, window) and every contents: List<u8> {
+      if io.holds(files[index].path().display(), contents) {
+        chapter.problem_with(contents, depth, window) is none
+          and pcm.encodes(contents, depth, measured.samples)
+      }
+    }
+  }
+}
+
+spec fn are_limits_in(options: Options, limits: Limits) -> Bool {
+  limits.min_rms == options.min_rms
+    and limits.max_rms == options.max_rms
+    and limits.max_peak == options.max_peak
+    and limits.max_noise == options.max_noise
+}
+
+// Says that `text` is the report on all the files that the options name, under their limits.
+spec fn is_answer(text: [u8], has_gain: Bool, options: Options) -> Bool {
+  names = options.files.map(file => "{file}")
+  any book: List<Chapter> {
+    (any depth: Depth {
+      any window: Window {
+        asks_for(options, depth, window) and is_book_of(book, options.files, depth, window)
+      }
+    })
+      and any limits: Limits {
+        are_limits_in(options, limits)
+          and has_gain == gains.can_pass(book, limits)
+          and promises.is_report(text, names, book, limits, options.rate)
+      }
+  }
+}
+
+spec fn exit_code_owed() -> Int {
+  if io.write_stdout never called {
+    2
+  } else if io.write_stdout failed _ {
+    3
+  } else if last report.of returned findings and findings.has_gain {
+    0
+  } else {
+    1
+  }
+}
+
 fn main() -> u8 {
+  claim never uses files except [files.read]
+  claim never uses Stdout except [cli.read, cli.report, io.write_stdout]
+
+  // What's printed is the report on all the files named, under the limits given.
+  claim before io.write_stdout(text) {
+    any cli.read<Options>(_, _, _, _, _) returned options {
+      last report.of returned findings and is_answer(text, findings.has_gain, options)
+    }
+  }
+
+  claim io.write_stdout.calls.size <= 1 and report.of.calls.size <= 1
+
+  // The exit code gives the same verdict, and gives none unless the whole report was written. The
+  // code for a command line that isn't accepted is only tested.
+  claim cli.read failed _ or result == exit_code_owed()
+
+  // There's never a verdict on part of a book.
+  claim if chapter.read failed _ { result == 2 and io.write_stdout never called }
+
+  // A run is only refused for a wrong option, or for a named file that `chapter.read` refuses.
+  claim if result == 2 {
+    cli.read failed _
+      or chapter.read failed _
+      or any cli.read<Options>(_, _, _, _, _) returned options { not has_valid_format(options) }
+  }
+
+  claim before chapter.read(path, depth, window) {
+    any cli.read<Options>(_, _, _, _, _) returned options {
+      asks_for(options, depth, window) and any file in options.files { file.path() == path }
+    }
+  }
+
   options = cli.read<Options>(program) catch e { return cli.report(e) }
   depth = Depth.of_bits(options.bits) else return refuse("--bits must be 8, 16, 24 or 32")
   window = timing.window_of(options.window, options.rate)
     else return refuse("--window must be longer than zero, and short enough to fit in a file")
+  book = read_book(options.files, depth, window) else return bad_input
+
+  names = options.files.map(file => "{file}")
+  publisher = options.limits()
+  findings = report.of(names, book, publisher, options.rate)
+  prove asks_for(options, depth, window)
+  prove is_book_of(book, options.files, depth, window)
+  prove are_limits_in(options, publisher)
+  prove promises.is_report(
+    findings.text.bytes,
+    options.files.map(file => "{file}"),
+    book,
+    publisher,
+    options.rate,
+  )
+  prove is_answer(findings.text.bytes, findings.has_gain, options)
+  io.write_stdout(findings.text) catch e {
+    return io.report(output_lost, "levelcheck: the report is incomplete: {e}")
+  }
+
+  if findings.has_gain { gain_found } else { no_gain }
+}
+
+// Measures every file. At the first that can't be measured, it says why and returns none.
+fn read_book(files: [cli.File], depth: Depth, window: Window) -> List<Chapter>? {
+  claim (result is none) == (chapter.read failed _)
+  claim if result is some(book) { is_book_of(book, files, depth, window) }
 
   var book = List<Chapter>()
-  for file in options.files {
+  for index, file in files {
+    invariant is_book_of(book, files[..index], depth, window)
+
     measured = chapter.read(file.path(), depth, window) catch e {
-      return match e {
-        chapter.Unusable(problem) => io.report(bad_input, "levelcheck: {file}: {problem.message}")
-        io.Error(cause) => io.report(bad_input, "levelcheck: {file}: {cause.reason}")
+      match e {
+        chapter.Unusable(problem) => Log.line("levelcheck: {file}: {problem.message}")
+        io.Error(cause) => Log.line("levelcheck: {file}: {cause.reason}")
       }
+
+      return none
     }
 
     book.push(measured)
   }
 
-  names = options.files.map(file => "{file}")
-  publisher = options.limits()
-  verdict = report.verdict(names, book, publisher)
-  measurements = report.measurements(names, book, publisher, options.rate)
-  io.write_stdout("{measurements}\n{verdict.text}") catch e {
-    return io.report(output_lost, "levelcheck: the report is incomplete: {e}")
-  }
-
-  if verdict.has_gain { gain_found } else { no_gain }
+  book
 }

@@ -9,6 +9,37 @@ import ./gains { Demand, Span }
 import ./limits { Allowed, Gain, Limit, Limits, meets }
 import ./timing { SampleRate, clock_time }
 
+// Says that `text` is the measurements, a blank line and the verdict, and nothing else.
+pub spec fn is_report(
+  text: [u8],
+  names: [Text],
+  book: [Chapter],
+  limits: Limits,
+  rate: SampleRate,
+) -> Bool {
+  opaque
+  any measurements: Text {
+    any verdict: Text {
+      joins(text, measurements, verdict, names, book, limits, rate)
+    }
+  }
+}
+
+pub spec fn joins(
+  text: [u8],
+  measurements: Text,
+  verdict: Text,
+  names: [Text],
+  book: [Chapter],
+  limits: Limits,
+  rate: SampleRate,
+) -> Bool {
+  opaque
+  text == measurements.bytes + "\n".bytes + verdict.bytes
+    and is_measurement_table(measurements.bytes, names, book, limits, rate)
+    and is_verdict(verdict.bytes, names, book, limits)
+}
+
 // Says that `text` is a table with a row for each chapter in order, and then any note on silence.
 pub spec fn is_measurement_table(
   text: [u8],

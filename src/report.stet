@@ -8,8 +8,23 @@ import ./limits { Allowed, Gain, Limit, Limits }
 import ./promises
 import ./timing { SampleRate, clock_time }
 
+// What to print, and whether it recommends a gain.
+pub data Report { has_gain: Bool, text: Text }
+
 // `names` has the name of each chapter, in the same order.
-pub fn measurements(names: [Text], book: [Chapter], limits: Limits, rate: SampleRate) -> Text {
+pub fn of(names: [Text], book: [Chapter], limits: Limits, rate: SampleRate) -> Report {
+  require names.size == book.size
+  claim result.has_gain == gains.can_pass(book, limits)
+  claim promises.is_report(result.text.bytes, names, book, limits, rate)
+
+  levels = measurements(names, book, limits, rate)
+  ending = verdict(names, book, limits)
+  text = "{levels}\n{ending.text}"
+  prove promises.joins(text.bytes, levels, ending.text, names, book, limits, rate)
+  Report { ..ending, text }
+}
+
+fn measurements(names: [Text], book: [Chapter], limits: Limits, rate: SampleRate) -> Text {
   require names.size == book.size
   claim promises.is_measurement_table(result.bytes, names, book, limits, rate)
 
@@ -66,10 +81,7 @@ table violation(limit: Limit) -> Str {
   :max_noise => "noise too high"
 }
 
-// The last part of the report, and whether it recommends a gain.
-pub data Verdict { has_gain: Bool, text: Text }
-
-pub fn verdict(names: [Text], book: [Chapter], limits: Limits) -> Verdict {
+fn verdict(names: [Text], book: [Chapter], limits: Limits) -> Report {
   require names.size == book.size
   claim result.has_gain == gains.can_pass(book, limits)
   claim promises.is_verdict(result.text.bytes, names, book, limits)
@@ -77,9 +89,9 @@ pub fn verdict(names: [Text], book: [Chapter], limits: Limits) -> Verdict {
   match gains.passing(book, limits) {
     some(span) => {
       prove gains.passes(book, limits, span.lowest)
-      Verdict { has_gain: true, text: recommendation(span) }
+      Report { has_gain: true, text: recommendation(span) }
     }
-    none => Verdict {
+    none => Report {
       has_gain: false,
       text: conflicts(names, gains.conflicts(book, limits), limits),
     }

@@ -4,13 +4,20 @@ import ./meter { Window }
 
 pub type SampleRate = Int where it >= 1, "must be at least 1"
 
+pub spec fn is_valid_window(length: Duration, rate: SampleRate) -> Bool {
+  0 < length.micros() * rate <= Int.max_value() * 1_000_000
+}
+
+// Says that `window` is the fewest samples that last at least `length`.
+pub spec fn is_window_of(window: Int, length: Duration, rate: SampleRate) -> Bool {
+  (window - 1) * 1_000_000 < length.micros() * rate <= window * 1_000_000
+}
+
 // Returns the fewest samples that last at least `length`, or none if that's no samples or more than
 // any file could hold.
 pub fn window_of(length: Duration, rate: SampleRate) -> Window? {
-  claim (result is not none) == (0 < length.micros() * rate <= Int.max_value() * 1_000_000)
-  claim if result is some(window) {
-    (window - 1) * 1_000_000 < length.micros() * rate <= window * 1_000_000
-  }
+  claim (result is not none) == is_valid_window(length, rate)
+  claim if result is some(window) { is_window_of(window, length, rate) }
 
   Window.of(try length.micros().mul_div(rate, 1_000_000, :ceiling))
 }
