@@ -1,4 +1,5 @@
 // These tests run the real main on a simulated machine.
+import system { FakeDisk, FakeEnv, FakeLog, FakeStdin, FakeStdout }
 import server/scenarios { CommandResult, run_command, write_file }
 
 const format = "--rate 10 --bits 16"
@@ -178,6 +179,62 @@ test "a file that can't be measured stops the run, and nothing is reported" with
     expect check("one wav")
       == refusal("wav: this is a WAV file, and its header would be measured as sound")
   })
+}
+
+test "a bad file stops the run wherever it's named, and the first is reported" with scenarios {
+  with_tool(() => {
+    write_chapter("one", speech: 3000, peak: 12_000, noise: 10)
+    write_file("folder/one", "")
+    write_file("odd", "fifteen bytes..")
+
+    for files in ["folder one one", "one folder one", "one one folder", "one folder odd"] {
+      expect check(files) == refusal("folder: it's a folder")
+    }
+  })
+}
+
+// Runs main on two chapters that conflict, though each passes by itself, and that each take several
+// reads. The disk's calls with these numbers fail.
+fn check_with_faults(failing_calls: List<Int> = [], loses_output: Bool = false) -> CommandResult {
+  var disk = FakeDisk.new(), env = FakeEnv.new(), stdout = FakeStdout.new(), log = FakeLog.new()
+  disk.files["soft"] = List.filled(10, u8(0)) + List.filled(20_000, u8(5))
+  disk.files["loud"] = List.filled(10, u8(0)) + List.filled(20_000, u8(50))
+  disk.failing_calls = failing_calls
+  env.arguments = "{format} {usual_limits} soft loud".words().map(word => copy word)
+  stdout.lost = loses_output
+
+  exit_code = with Fs, Disk, FileInfo, FileControl = edit disk,
+      Env = edit env,
+      Stdin = FakeStdin.new(""),
+      Stdout, Console = edit stdout,
+      Log = edit log {
+    main()
+  }
+
+  stderr = log.lines.map(line => "{line}\n").join("")
+  CommandResult { exit_code, stdout: stdout.out.utf8_lossy(), stderr }
+}
+
+test "a disk that fails at any point gives no verdict" {
+  whole = check_with_faults()
+  expect whole.exit_code == 1
+
+  // The later calls here are never made, so those runs are whole.
+  var outcomes =
+    List.filled_by(30, call => call).map(call => check_with_faults(failing_calls: [call]))
+  outcomes.dedup()
+  expect outcomes == [
+    refusal("soft: the system reported an error"),
+    refusal("loud: the system reported an error"),
+    whole,
+  ]
+}
+
+test "a report that can't be written has its own exit code" {
+  expect check_with_faults(loses_output: true) == CommandResult {
+    exit_code: 3,
+    stderr: "levelcheck: the report is incomplete: \"standard output\": the system reported an error\n",
+  }
 }
 
 test "a wrong format is refused" with scenarios {
