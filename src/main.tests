@@ -1,6 +1,7 @@
 // These tests run the real main on a simulated machine.
 import system { FakeDisk, FakeEnv, FakeLog, FakeStdin, FakeStdout }
 import server/scenarios { CommandResult, run_command, write_file }
+import ./model { Job, Outcome }
 
 const format = "--rate 10 --bits 16"
 const usual_limits = "--min-rms -23 --max-rms -18 --max-peak -3 --max-noise -60"
@@ -260,4 +261,68 @@ test "a wrong limit is refused, and never rounded" with scenarios {
       == misuse("--max-peak has to be a number with at most 2 decimal places")
     expect run_command("{others} --min-rms -23") == misuse("--max-peak is needed")
   })
+}
+
+// A take is 43 samples: speech, one peak, and a pause that may start anywhere. With the greatest
+// `speech`, it's blank instead.
+data Take { speech: u8, peak: u8, noise: u8, pause_at: u8 }
+type Takes = List<Take> where 1 <= it.size <= 4
+type SmallWindow = Int where 1 <= it <= 9
+
+// Each size is a share of full scale, so that books pass and fail at every depth.
+fn Take.samples(self, bits: Int) -> List<Int> {
+  List.filled_by(43, i => {
+    size = if @speech == 255 {
+      0
+    } else if 0 <= i - @pause_at % 35 < 9 {
+      Int(@noise) * (1 + i % 3) / 2
+    } else if i == 40 {
+      100 * Int(@peak)
+    } else {
+      3000 + 8 * Int(@speech)
+    }
+
+    (if i % 2 == 0 { size } else { -size }) * (1 << bits) / 65_536
+  })
+}
+
+fn run_job(job: Job) -> Outcome {
+  var arguments = "--rate {job.rate} --bits {job.bits} --window {job.window * 1000 / job.rate}ms"
+  for index, option in ["--min-rms", "--max-rms", "--max-peak", "--max-noise"] {
+    arguments.add(" {option} {(F64(job.limits[index]) / 100.0).to_fixed(2)}")
+  }
+
+  for index, samples in job.chapters {
+    bytes = samples.flat_map(sample => copy u32.wrap(sample).le_bytes()[..job.bits / 8])
+    write_file("take{index}", bytes)
+    arguments.add(" take{index}")
+  }
+
+  result = run_command(arguments)
+  expect result.stderr == ""
+  lines = result.stdout.lines().map(line => line.words().list().join(" "))
+  Outcome { exit_code: result.exit_code, lines }
+}
+
+test "the whole report agrees with the model" (
+  takes: Takes,
+  window: SmallWindow,
+  rate: u8,
+  nudges: [u8; 4],
+) with scenarios {
+  bits = each(8, 16, 24, 32)
+  job = Job {
+    chapters: takes.map(recording => recording.samples(bits)),
+    bits,
+    rate: 1 + Int(rate),
+    window,
+    limits: [
+      -2500 + Int(nudges[0]),
+      -1800 - Int(nudges[1]),
+      -300 - Int(nudges[2]),
+      -3800 - 4 * Int(nudges[3]),
+    ],
+  }
+
+  with_tool(() => { expect run_job(job) == job.outcome() })
 }
