@@ -263,8 +263,8 @@ test "a wrong limit is refused, and never rounded" with scenarios {
   })
 }
 
-// A take is 43 samples: speech, one peak, and a pause that may start anywhere. With the greatest
-// `speech`, it's blank instead.
+// A take is 43 samples: speech, one peak, and a pause that may start anywhere. About one in
+// sixteen is blank instead.
 data Take { speech: u8, peak: u8, noise: u8, pause_at: u8 }
 type Takes = List<Take> where 1 <= it.size <= 4
 type SmallWindow = Int where 1 <= it <= 9
@@ -272,7 +272,7 @@ type SmallWindow = Int where 1 <= it <= 9
 // Each size is a share of full scale, so that books pass and fail at every depth.
 fn Take.samples(self, bits: Int) -> List<Int> {
   List.filled_by(43, i => {
-    size = if @speech == 255 {
+    size = if @speech % 16 == 15 {
       0
     } else if 0 <= i - @pause_at % 35 < 9 {
       Int(@noise) * (1 + i % 3) / 2
@@ -319,7 +319,7 @@ test "the whole report agrees with the model" (
     limits: [
       -2500 + Int(nudges[0]),
       -1800 - Int(nudges[1]),
-      -300 - Int(nudges[2]),
+      -1400 + 4 * Int(nudges[2]),
       -3800 - 4 * Int(nudges[3]),
     ],
   }
