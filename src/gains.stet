@@ -59,7 +59,11 @@ fn demands_of(book: [Chapter], limits: Limits) -> List<Demand> {
 // The gains from `lowest` to `highest`. There are none if those are the wrong way round.
 pub data Span { lowest: Gain, highest: Gain }
 
-pub fn Span.has(self, gain: Gain) -> Bool { @lowest <= gain <= @highest }
+pub fn Span.has(self, gain: Gain) -> Bool {
+  claim result == not (gain.units < @lowest.units or gain.units > @highest.units)
+
+  @lowest <= gain <= @highest
+}
 
 spec fn is_tightest(span: Span, demands: [Demand]) -> Bool {
   (every demand in demands {

@@ -33,6 +33,12 @@ pub spec fn meets(chapter: Chapter, limits: Limits, limit: Limit, tenths: Int) -
 pub type Allowed = everything | nothing | at_least(Gain) | at_most(Gain)
 
 pub fn Allowed.has(self, gain: Gain) -> Bool {
+  // The report words a bound as "or higher" or "or lower", so the bound itself is allowed.
+  claim result
+    == (self is :everything
+      or (self is :at_least(lowest) and gain.units >= lowest.units)
+      or (self is :at_most(highest) and gain.units <= highest.units))
+
   match self {
     :everything => true
     :nothing => false

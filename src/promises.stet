@@ -68,8 +68,7 @@ pub spec fn are_chapter_rows(
   }
 }
 
-// The claims on `Limits.readings` say how its numbers relate to the true levels. `clock_time` is
-// only tested.
+// The claims on `Limits.readings` say how its numbers relate to the true levels.
 pub spec fn is_chapter_row(
   row: [Text],
   name: Str,

@@ -22,11 +22,21 @@ pub fn window_of(length: Duration, rate: SampleRate) -> Window? {
   Window.of(try length.micros().mul_div(rate, 1_000_000, :ceiling))
 }
 
+spec fn time_words(milliseconds: Int) -> [u8] {
+  signed_decimal(milliseconds / 60_000)
+    + ":".bytes
+    + (milliseconds / 1000 % 60).zero_pad(2).bytes
+    + ".".bytes
+    + (milliseconds % 1000).zero_pad(3).bytes
+}
+
 // Returns the time that these samples take, as minutes, seconds and whole milliseconds.
 pub fn clock_time(samples: Int, rate: SampleRate) -> Text {
   require samples >= 0
+  claim result.bytes == time_words(samples * 1000 / rate)
 
   seconds = samples / rate
   milliseconds = Int(i128(samples % rate) * 1000 / rate)
+  prove samples * 1000 / rate == seconds * 1000 + milliseconds
   "{seconds / 60}:{(seconds % 60).zero_pad(2)}.{milliseconds.zero_pad(3)}"
 }
