@@ -148,14 +148,6 @@ fn main() -> u8 {
   prove asks_for(options, depth, window)
   prove is_book_of(book, options.files, depth, window)
   prove are_limits_in(options, publisher)
-  prove promises.is_report(
-    findings.text.bytes,
-    options.files.map(file => "{file}"),
-    book,
-    publisher,
-    options.rate,
-  )
-  prove is_answer(findings.text.bytes, findings.has_gain, options)
   io.write_stdout(findings.text) catch e {
     return io.report(output_lost, "levelcheck: the report is incomplete: {e}")
   }

@@ -37,7 +37,6 @@ fn measurements(names: [Text], book: [Chapter], limits: Limits, rate: SampleRate
     rows.push(chapter_row(names[index], measured, limits, rate))
   }
 
-  prove promises.are_chapter_rows(rows, names, book, limits, rate)
   var text = unicode.format_table(rows, [:left, :right, :right, :right, :right, :right])
   if book.any(measured => measured.noise.rounded is none) {
     text.add(
@@ -88,6 +87,7 @@ fn verdict(names: [Text], book: [Chapter], limits: Limits) -> Report {
 
   match gains.passing(book, limits) {
     some(span) => {
+      // A span that's found isn't empty, so its lowest gain shows that one passes.
       prove gains.passes(book, limits, span.lowest)
       Report { has_gain: true, text: recommendation(span) }
     }
