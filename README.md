@@ -51,15 +51,45 @@ Each "or higher" line conflicts with at least one "or lower" line, and the rever
 An hour of audio takes about a second, and only one window of it is in memory at a time.
 
 ## What's proved
-- The RMS, peak and noise floor are those of all the samples in the file, provided that it doesn't
-  change while it's read. No stretch of the window's length is quieter, wherever it starts.
-- The range of gains is exactly those that pass for every chapter, judged by the true levels with no
-  rounding, and the chosen gain is one of them. So it can't clip a peak or pass a silent chapter.
-- If no gain passes, a conflict is found. It has every chapter and limit that can't be met, either
-  alone or together with one other, and no more.
-- A level that's rounded for the table is within 0.01 dB of the true one, and on the same side of its
-  limits.
+These hold for every book, and for the text that the command prints. Where they speak of a file's
+contents, they suppose that it doesn't change while it's read.
 
-These are only tested: reading the options, which files are accepted or refused, the code that joins
-the steps above and words the report, the times in the table, and the exit codes. Arithmetic that
-isn't proved to fit is checked at run time.
+- The report is on all the files that you named, in order, at the depth, window and limits that you
+  gave. The window is the fewest samples that last as long as `--window`.
+- The RMS, peak and noise floor are those of all the samples in the file. No stretch of the window's
+  length is quieter, wherever it starts.
+- If any gain passes, one is recommended, and the printed range is exactly the gains that pass for
+  every chapter, judged by the true levels with no rounding. The recommended gain is in that range: no
+  change if that passes, and otherwise the middle. So it can't clip a peak or pass a silent chapter.
+- If no gain passes, at least one conflict is printed. There's one line, with the gain that it needs,
+  for each chapter and limit that can't be met, either alone or together with one other, and no more.
+- A level in the table is within 0.01 dB of the true one, and on the same side of its limits. A row
+  has its own chapter's name and times, and names just the limits that the chapter breaks.
+- A file that can be read is refused just if it has a WAV header, ends partway through a sample or is
+  shorter than the window. A file that's refused or can't be read stops the run with no report.
+- Once the command line is parsed, the exit code is 0 or 1 only if the whole report was written, and
+  then it agrees with the verdict. It's 3 if the write failed. It's 2 just for such a file, a wrong
+  `--bits`, or a window that's empty or longer than any file.
+- It changes no file.
+
+The claims on `main` tie these together, and src/promises.stet says what the report's text has to be.
+
+### Where the proofs stop
+- They start from the options as Stet's library parses them, and from the bytes that it reads. A pipe
+  whose writer died looks like a file that has ended.
+- They end at the cells of each table, and take the library's word for laying those out and for
+  spelling a decimal number.
+- They compare levels by a whole-number form of the decibel formula, `excess` in src/decibels.stet.
+- They don't show that a run finishes. Arithmetic that isn't proved to fit is checked at run time, and
+  a failed check or a lack of memory stops the run.
+
+### Only tested
+- Parsing the command line, its defaults, and the exit code when it's rejected.
+- The messages on standard error, and that the first bad file is the one reported.
+- That `excess` agrees with the logarithm, that a printed level is the *nearest* fair hundredth, and
+  that of equally quiet stretches the first is reported.
+- The tables' headings and layout, and the spelling of numbers and file names.
+
+Generated books are run through the whole command at each depth, and compared with the plain model in
+src/model.tests. The scripts in test/ run the built program on an hour of audio, on a ten-minute
+window, and on tones that are checked again once the gain is applied.
