@@ -9,6 +9,8 @@
 - **Does "rounding" include the rounding of samples when the gain is applied?** We take it not to,
   since that depends on the producer's editor and its dither. A gain is judged as an exact
   multiplication, and is chosen to leave as much room as it can. Check the exported files again.
+- **Should a file in another format, such as AIFF or FLAC, be refused?** The spec says that chapters
+  are raw, and any bytes can be raw audio. We refuse only WAV, as the likeliest mistake.
 
 ## Rules that must always hold
 1. If I apply the recommended gain, every chapter meets every limit. Rounding hides no violation,
