@@ -1,6 +1,7 @@
 // These tests run the real main on a simulated machine.
+import sim
 import system { FakeDisk, FakeEnv, FakeLog, FakeStdin, FakeStdout }
-import server/scenarios { CommandResult, run_command, write_file }
+import server/scenarios { CommandResult, main_host, run_command, write_file }
 import ./model { Job, Outcome }
 
 const format = "--rate 10 --bits 16"
@@ -229,6 +230,26 @@ test "a disk that fails at any point gives no verdict" {
     refusal("loud: the system reported an error"),
     whole,
   ]
+}
+
+// A chapter that passes as it is, and takes several reads.
+fn long_chapter() -> List<u8> { List.filled(10, u8(0)) + List.filled(30_000, u8(12)) }
+
+// One sample at full scale, which is too high a peak for any gain that suits `long_chapter`.
+const click: [u8] = [0xff, 0x7f]
+
+test "a chapter that's still being exported gets no verdict" with scenarios {
+  with_tool(() => {
+    write_file("one", long_chapter())
+    (result, _) = sim.pause_at_file_operation(
+      6,  // This is partway through the file.
+      1m,
+      () => check("one"),
+      _ => main_host().edit_disk(disk => disk.write_file("one", long_chapter() + click)),
+    )
+
+    expect result == refusal("one: the file changed while the book was being measured")
+  })
 }
 
 test "a report that can't be written has its own exit code" {
