@@ -252,6 +252,54 @@ test "a chapter that's still being exported gets no verdict" with scenarios {
   })
 }
 
+// What another program may do to a chapter.
+type Change = append | overwrite | shorten | replace | remove
+
+fn Change.apply(self, name: Str) {
+  clicked = concat([click, long_chapter()[2..]])
+  match self {
+    :append => io.open_to_write("./{name}").add(click)
+    :overwrite => io.open_to_write("./{name}").write_at(0, click)
+    :shorten => io.open_to_write("./{name}").resize(20_000)
+    :replace => io.save("./{name}", clicked)
+    :remove => io.remove("./{name}")
+  }
+}
+
+test "a verdict is never on a chapter that changed while the book was being read" with scenarios {
+  (name, change) = (each("one", "two"), each(Change.all))
+  with_tool(() => {
+    var changed_runs = 0
+    for operation in 1..=30 {
+      for file in ["one", "two"] { write_file(file, long_chapter()) }
+      (result, was_changed) = sim.pause_at_file_operation(
+        operation,
+        1m,
+        () => check("one two"),
+        _ => {
+          is_reading = main_host().edit_disk(disk => disk.open_count() > 0)
+          if is_reading { change.apply(name) }
+          is_reading
+        },
+      )
+
+      if operation == 30 { expect was_changed is none }  // So no operation was left out.
+      if was_changed == true {
+        changed_runs += 1
+        if result.exit_code == 2 {
+          expect result.stdout == "" and result.stderr.starts_with("levelcheck: {name}: ")
+          continue
+        }
+      }
+
+      // Any other result is the one that the files give now that they're still.
+      expect result == check("one two")
+    }
+
+    expect changed_runs > 0
+  })
+}
+
 test "a report that can't be written has its own exit code" {
   expect check_with_faults(loses_output: true) == CommandResult {
     exit_code: 3,
