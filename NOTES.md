@@ -19,7 +19,8 @@
 3. When no gain works, I'm told every chapter and limit that's part of a conflict, and no others.
 4. The noise floor is the quietest stretch of the length I chose, at whatever sample it starts.
 5. RMS and peak count every sample in the file, each once.
-6. A file that can't be measured stops the run. I never get a verdict on part of my book.
+6. A file that can't be measured, or that changes while the book is being read, stops the run. I never
+   get a verdict on part of my book.
 
 ## Other rules
 - Pure silence has the level `-inf`. It's under every ceiling, so a window of digital silence passes
@@ -28,6 +29,9 @@
 - A file is refused if it's shorter than the window, ends partway through a sample, or begins with a
   WAV header: `RIFF`, `RF64`, `BW64` or `RIFX`, any four bytes, and `WAVE`. Any other file that can be
   read is measured, so another format's header counts as sound. The run stops at the first refusal.
+- Once every chapter has been read, a file is refused if it's gone or replaced, or if its size or time
+  isn't what it was before it was read. An export that writes nothing during the run isn't noticed, nor
+  is a change that keeps both. A pipe isn't checked. A file that shrinks as it's read is called "busy".
 - A limit has to be from -1000 to 0 dB, since a higher one would allow clipping. One with more than
   two decimal places is refused, and not rounded.
 - The window is rounded up to a whole number of samples. Of equally quiet stretches, the first is

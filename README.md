@@ -45,6 +45,7 @@ Each "or higher" line conflicts with at least one "or lower" line, and the rever
 - A book that already passes gets no change. Any other gets the middle of the gains that pass.
 - A gain is judged as an exact multiplication. Your editor will round or dither the samples, so check
   the exported files again.
+- Let your exports finish first. A chapter that changes during the run is refused.
 - The exit code is 0 if a gain passes, 1 if none does, 2 for a bad option or file, and 3 if the report
   couldn't be written.
 
@@ -65,8 +66,9 @@ contents, they suppose that it doesn't change while it's read.
   for each chapter and limit that can't be met, either alone or together with one other, and no more.
 - A level in the table is within 0.01 dB of the true one, and on the same side of its limits. A row
   has its own chapter's name and times, and names just the limits that the chapter breaks.
-- A file that can be read is refused just if it has a WAV header, ends partway through a sample or is
-  shorter than the window. A file that's refused or can't be read stops the run with no report.
+- A file that can be read is refused if it has a WAV header, ends partway through a sample or is
+  shorter than the window. Otherwise it's only refused by the check for changes, which every file gets
+  once they've all been read. A file that's refused or can't be read stops the run with no report.
 - Once the command line is parsed, the exit code is 0 or 1 only if the whole report was written, and
   then it agrees with the verdict. It's 3 if the write failed. It's 2 just for such a file, a wrong
   `--bits`, or a window that's empty or longer than any file.
@@ -85,6 +87,7 @@ The claims on `main` tie these together, and src/promises.stet says what the rep
 
 ### Only tested
 - Parsing the command line, its defaults, and the exit code when it's rejected.
+- That the check for changes refuses a file that has changed, and passes one that hasn't.
 - The messages on standard error, and that the first bad file is the one reported.
 - That `excess` agrees with the logarithm, that a printed level is the *nearest* fair hundredth, and
   that of equally quiet stretches the first is reported.
@@ -92,4 +95,5 @@ The claims on `main` tie these together, and src/promises.stet says what the rep
 
 Generated books are run through the whole command at each depth, and compared with the plain model in
 src/model.tests. The scripts in test/ run the built program on an hour of audio, on a ten-minute
-window, and on tones that are checked again once the gain is applied.
+window, on a chapter that changes during the run, and on tones that are checked again once the gain is
+applied.

@@ -8,6 +8,7 @@ import ./pcm { Depth }
 import ./promises
 import ./report
 import ./timing { SampleRate }
+import ./version { Version }
 
 // Measures audiobook chapters, and finds one gain that puts them all within the limits.
 // Each file is one channel of raw, signed, little-endian samples.
@@ -91,6 +92,10 @@ spec fn is_answer(text: [u8], has_gain: Bool, options: Options) -> Bool {
   }
 }
 
+spec fn was_file_refused() -> Bool {
+  chapter.read failed _ or version.of failed _ or version.confirm failed _
+}
+
 spec fn exit_code_owed() -> Int {
   if io.write_stdout never called {
     2
@@ -121,12 +126,12 @@ fn main() -> u8 {
   claim cli.read failed _ or result == exit_code_owed()
 
   // There's never a verdict on part of a book.
-  claim if chapter.read failed _ { result == 2 and io.write_stdout never called }
+  claim if was_file_refused() { result == 2 and io.write_stdout never called }
 
-  // A run is only refused for a wrong option, or for a named file that `chapter.read` refuses.
+  // A run is only refused for a wrong option, or for a named file that's bad or has changed.
   claim if result == 2 {
     cli.read failed _
-      or chapter.read failed _
+      or was_file_refused()
       or any cli.read<Options>(_, _, _, _, _) returned options { not has_valid_format(options) }
   }
 
@@ -157,14 +162,26 @@ fn main() -> u8 {
 
 // Measures every file. At the first that can't be measured, it says why and returns none.
 fn read_book(files: [cli.File], depth: Depth, window: Window) -> List<Chapter>? {
-  claim (result is none) == (chapter.read failed _)
+  claim (result is none) == was_file_refused()
   claim if result is some(book) { is_book_of(book, files, depth, window) }
 
-  var book = List<Chapter>()
+  // Each file's version is noted before it's read, and confirmed once all the reading is over.
+  claim before chapter.read(path, _, _) {
+    version.of(path) returned _ and version.confirm never called
+  }
+
+  claim if result is not none {
+    every file in files { version.confirm(file.path(), _) returned _ }
+  }
+
+  var book = List<Chapter>(), versions = List<Version>()
   for index, file in files {
     invariant is_book_of(book, files[..index], depth, window)
 
-    measured = chapter.read(file.path(), depth, window) catch e {
+    {
+      versions.push(version.of(file.path()))
+      book.push(chapter.read(file.path(), depth, window))
+    } catch e {
       match e {
         chapter.Unusable(problem) => Log.line("levelcheck: {file}: {problem.message}")
         io.Error(cause) => Log.line("levelcheck: {file}: {cause.reason}")
@@ -172,8 +189,19 @@ fn read_book(files: [cli.File], depth: Depth, window: Window) -> List<Chapter>? 
 
       return none
     }
+  }
 
-    book.push(measured)
+  // This comes last, since one chapter may change while a later one is being read.
+  for index, file in files {
+    version.confirm(file.path(), versions[index]) catch e {
+      match e {
+        version.Changed(_) =>
+          Log.line("levelcheck: {file}: the file changed while the book was being measured")
+        io.Error(cause) => Log.line("levelcheck: {file}: {cause.reason}")
+      }
+
+      return none
+    }
   }
 
   book

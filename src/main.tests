@@ -221,11 +221,14 @@ test "a disk that fails at any point gives no verdict" {
   whole = check_with_faults()
   expect whole.exit_code == 1
 
-  // The later calls here are never made, so those runs are whole.
+  // Each file is read, and then each is checked for changes. The later calls here are never made,
+  // so those runs are whole.
   var outcomes =
     List.filled_by(30, call => call).map(call => check_with_faults(failing_calls: [call]))
   outcomes.dedup()
   expect outcomes == [
+    refusal("soft: the system reported an error"),
+    refusal("loud: the system reported an error"),
     refusal("soft: the system reported an error"),
     refusal("loud: the system reported an error"),
     whole,

@@ -1,0 +1,21 @@
+// Notices a file that another program has changed, such as a chapter that's still being exported.
+
+import io
+
+// A file's identity, size and time of last change. It's none if the file is missing, or is a pipe
+// or a device, whose size and time say nothing of what was read.
+pub type Version = io.Stat?
+
+pub type Changed {}
+
+pub fn of(path: Path) -> Version {
+  stat = try io.stat(path)
+  if stat.kind is :file { stat } else { none }
+}
+
+// Fails unless the file is still at the version that it had earlier.
+pub fn confirm(path: Path, earlier: Version) {
+  claim succeeds == (of(path) returned earlier)
+
+  if of(path) != earlier { fail Changed {} }
+}
