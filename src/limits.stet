@@ -5,6 +5,10 @@ import ./decibels { Decibels, Level, Rounded, excess }
 
 pub type Gain = Decimal(1)
 
+// The other claims count a gain's units as tenths, and a level's as hundredths. So those have to be
+// what the numbers that are typed and printed are made of.
+claim Gain.units(10) == 1 and Decibels.units(100) == 1
+
 // A limit above 0 dB would let a gain clip the audio. The lower end is far below any level that a
 // file can have, and keeps the arithmetic in range.
 pub type Threshold = Decibels where -1000 <= it <= 0, "must be from -1000 to 0 dB"
