@@ -8,13 +8,23 @@
   ceilings. So the ends of the RMS range pass, and a peak or a noise floor at its ceiling fails.
 - **Does "rounding" include the rounding of samples when the gain is applied?** We take it not to,
   since that depends on the producer's editor and its dither. A gain is judged as an exact
-  multiplication, and is chosen to leave as much room as it can. Check the exported files again.
-- **Should a file in another format, such as AIFF or FLAC, be refused?** The spec says that chapters
-  are raw, and any bytes can be raw audio. We refuse only WAV, as the likeliest mistake.
+  multiplication, so an export can fail where there's little room. At 16 bits, +3.4 dB takes a hum of
+  ±22 to -60.06 dB, but rounded to ±33 it's -59.94 dB. The alternative is to judge the samples as
+  rounded to the nearest, or to keep a margin. Either would turn down some gains that pass today.
+- **Should a file in another format, such as Wave64, AIFF or FLAC, be refused?** The spec says that
+  chapters are raw, and any bytes can be raw audio. We refuse only WAV, as the likeliest mistake. So a
+  passing chapter saved as Wave64 is told that its peak is too high, since its header reads as -0.77 dB.
+  The alternative is a list of known headers to refuse.
+- **Are chapters always one channel of signed, little-endian samples?** We take them to be, and can't
+  tell if they aren't. 8-bit audio is often unsigned, and then reads as nearly full scale. Stereo is
+  measured as one channel of twice the length. The alternative is an option for each.
+- **Should a pipe be accepted as a chapter?** We accept one, so that a converter can feed the command.
+  But if the converter dies, what it sent is judged as the whole chapter, which is an exception to
+  rule 6. The alternative is to accept only files.
 
 ## Rules that must always hold
-1. If I apply the recommended gain, every chapter meets every limit. Rounding hides no violation,
-   however small.
+1. If I apply the recommended gain exactly, every chapter meets every limit. Rounding a level or a gain
+   hides no violation, however small.
 2. I'm never told that no gain works when one does.
 3. When no gain works, I'm told every chapter and limit that's part of a conflict, and no others.
 4. The noise floor is the quietest stretch of the length I chose, at whatever sample it starts.
@@ -37,7 +47,8 @@
 - The window is rounded up to a whole number of samples. Of equally quiet stretches, the first is
   reported. Times are cut to whole milliseconds.
 - A printed level is the nearest hundredth, unless that's on the wrong side of a limit. So an RMS of
-  -17.999 dB prints as -17.99 if the most allowed is -18.
+  -17.999 dB prints as -17.99 if the most allowed is -18. One that's within a trillionth of a decibel of
+  halfway may go either way.
 - Of two middle gains, the lower is recommended.
 - Conflicts list silent chapters first, then those that need more gain, and then those that need
   less, with the worst first in each group.
