@@ -1,23 +1,10 @@
 # Notes
 
 ## Open questions
-- **Is the largest possible 16-bit sample 32767 or 32768?** We take 32767, and likewise at other
-  depths. So a sample of -32768 measures 0.0003 dB above zero, and a gain that keeps the peak under
-  0 dB can't clip on either side.
-- **Does a level exactly at a limit pass?** The spec says "within" the RMS range and "under" the
-  ceilings. So the ends of the RMS range pass, and a peak or a noise floor at its ceiling fails.
-- **Does "rounding" include the rounding of samples when the gain is applied?** We take it not to,
-  since that depends on the producer's editor and its dither. A gain is judged as an exact
-  multiplication, so an export can fail where there's little room. At 16 bits, +3.4 dB takes a hum of
-  ±22 to -60.06 dB, but rounded to ±33 it's -59.94 dB. The alternative is to judge the samples as
-  rounded to the nearest, or to keep a margin. Either would turn down some gains that pass today.
 - **Should a file in another format, such as Wave64, AIFF or FLAC, be refused?** The spec says that
   chapters are raw, and any bytes can be raw audio. We refuse only WAV, as the likeliest mistake. So a
   passing chapter saved as Wave64 is told that its peak is too high, since its header reads as -0.77 dB.
   The alternative is a list of known headers to refuse.
-- **Are chapters always one channel of signed, little-endian samples?** We take them to be, and can't
-  tell if they aren't. 8-bit audio is often unsigned, and then reads as nearly full scale. Stereo is
-  measured as one channel of twice the length. The alternative is an option for each.
 - **Should a pipe be accepted as a chapter?** We accept one, so that a converter can feed the command.
   But if the converter dies, what it sent is judged as the whole chapter, which is an exception to
   rule 6. The alternative is to accept only files.
@@ -31,6 +18,10 @@
 5. RMS and peak count every sample in the file, each once.
 6. A file that can't be measured, or that changes while the book is being read, stops the run. I never
    get a verdict on part of my book.
+7. A raw chapter is one channel of signed, little-endian samples.
+8. 0 dB is 32767 at 16 bits, and likewise at other depths. So -32768 measures just above zero.
+9. The ends of the RMS range pass, and a peak or a noise floor at its ceiling fails.
+10. A gain is an exact multiplication, with no allowance for an editor's rounding or dither.
 
 ## Other rules
 - Pure silence has the level `-inf`. It's under every ceiling, so a window of digital silence passes
