@@ -1,4 +1,5 @@
 // These tests run the real main on a simulated machine.
+import file_details
 import sim
 import system { FakeDisk, FakeEnv, FakeLog, FakeStdin, FakeStdout }
 import server/scenarios { CommandResult, main_host, run_command, write_file }
@@ -192,6 +193,40 @@ test "a bad file stops the run wherever it's named, and the first is reported" w
     for files in ["folder one one", "one folder one", "one one folder", "one folder odd"] {
       expect check(files) == refusal("folder: it's a folder")
     }
+  })
+}
+
+fn not_regular(name: Str) -> CommandResult {
+  refusal("{name}: this is not a regular file. Save the chapter to a file first")
+}
+
+test "a pipe or a device is refused wherever it's named, and so is a link to one" with scenarios {
+  name = each("pipe", "pipe_link", "/dev/audio", "device_link", "/dev/null")
+  with_tool(() => {
+    write_chapter("one", speech: 3000, peak: 12_000, noise: 10)
+    write_chapter("/dev/audio", speech: 3000, peak: 12_000, noise: 10)
+    file_details.make_pipe("pipe", 0o600)
+    file_details.make_symlink("pipe", "pipe_link")
+    file_details.make_symlink("/dev/audio", "device_link")
+
+    for files in ["{name}", "{name} one", "one {name}", "one {name} missing"] {
+      expect check(files) == not_regular(name)
+    }
+
+    expect check("missing {name}") == refusal("missing: no such file or folder")
+  })
+}
+
+test "a link is taken for what it leads to" with scenarios {
+  with_tool(() => {
+    write_chapter("folder/one", speech: 3000, peak: 12_000, noise: 10)
+    file_details.make_symlink("folder/one", "to_file")
+    file_details.make_symlink("folder", "to_folder")
+    file_details.make_symlink("missing", "to_nothing")
+
+    expect verdict(check("to_file")) == verdict(check("folder/one"))
+    expect check("to_folder") == refusal("to_folder: it's a folder")
+    expect check("to_nothing") == refusal("to_nothing: no such file or folder")
   })
 }
 
