@@ -5,9 +5,6 @@
   chapters are raw, and any bytes can be raw audio. We refuse only WAV, as the likeliest mistake. So a
   passing chapter saved as Wave64 is told that its peak is too high, since its header reads as -0.77 dB.
   The alternative is a list of known headers to refuse.
-- **Should a pipe be accepted as a chapter?** We accept one, so that a converter can feed the command.
-  But if the converter dies, what it sent is judged as the whole chapter, which is an exception to
-  rule 6. The alternative is to accept only files.
 
 ## Rules that must always hold
 1. If I apply the recommended gain exactly, every chapter meets every limit. Rounding a level or a gain
@@ -17,7 +14,8 @@
 4. The noise floor is the quietest stretch of the length I chose, at whatever sample it starts.
 5. RMS and peak count every sample in the file, each once.
 6. A file that can't be measured, or that changes while the book is being read, stops the run. I never
-   get a verdict on part of my book.
+   get a verdict on part of my book. So a pipe, a device or a socket is refused, without being read or
+   waited for, since nothing tells a dead writer from a finished one.
 7. A raw chapter is one channel of signed, little-endian samples.
 8. 0 dB is 32767 at 16 bits, and likewise at other depths. So -32768 measures just above zero.
 9. The ends of the RMS range pass, and a peak or a noise floor at its ceiling fails.
@@ -32,7 +30,7 @@
   read is measured, so another format's header counts as sound. The run stops at the first refusal.
 - Once every chapter has been read, a file is refused if it's gone or replaced, or if its size or time
   isn't what it was before it was read. An export that writes nothing during the run isn't noticed, nor
-  is a change that keeps both. A pipe isn't checked. A file that shrinks as it's read is called "busy".
+  is a change that keeps both. A file that shrinks as it's read is called "busy".
 - A limit has to be from -1000 to 0 dB, since a higher one would allow clipping. One with more than
   two decimal places is refused, and not rounded.
 - The window is rounded up to a whole number of samples. Of equally quiet stretches, the first is

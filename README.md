@@ -46,6 +46,8 @@ Each "or higher" line conflicts with at least one "or lower" line, and the rever
 - A gain is judged as an exact multiplication. Your editor will round or dither the samples, so check
   the exported files again.
 - Let your exports finish first. A chapter that changes during the run is refused.
+- A chapter has to be a regular file, or a link to one. A pipe, a device or a socket is refused, so
+  have a converter save its output first.
 - The exit code is 0 if a gain passes, 1 if none does, 2 for a bad option or file, and 3 if the report
   couldn't be written.
 
@@ -69,6 +71,7 @@ contents, they suppose that it doesn't change while it's read.
 - A file that can be read is refused if it has a WAV header, ends partway through a sample or is
   shorter than the window. Otherwise it's only refused by the check for changes, which every file gets
   once they've all been read. A file that's refused or can't be read stops the run with no report.
+- A chapter is only measured if it was opened as a regular file.
 - Once the command line is parsed, the exit code is 0 or 1 only if the whole report was written, and
   then it agrees with the verdict. It's 3 if the write failed. It's 2 just for such a file, a wrong
   `--bits`, or a window that's empty or longer than any file.
@@ -77,8 +80,8 @@ contents, they suppose that it doesn't change while it's read.
 The claims on `main` tie these together, and src/promises.stet says what the report's text has to be.
 
 ### Where the proofs stop
-- They start from the options as Stet's library parses them, and from the bytes that it reads. A pipe
-  whose writer died looks like a file that has ended.
+- They start from the options as Stet's library parses them, and from the bytes that it reads. They
+  take its word for which files are regular.
 - They end at the cells of each table, and take the library's word for laying those out and for
   spelling a decimal number.
 - They compare levels by a whole-number form of the decibel formula, `excess` in src/decibels.stet.
@@ -88,6 +91,7 @@ The claims on `main` tie these together, and src/promises.stet says what the rep
 ### Only tested
 - Parsing the command line, its defaults, and the exit code when it's rejected.
 - That the check for changes refuses a file that has changed, and passes one that hasn't.
+- That pipes, devices and sockets are refused at once and left unread, and that links are followed.
 - The messages on standard error, and that the first bad file is the one reported.
 - That `excess` agrees with the logarithm, that a printed level is the *nearest* fair hundredth, and
   that of equally quiet stretches the first is reported.
@@ -95,5 +99,5 @@ The claims on `main` tie these together, and src/promises.stet says what the rep
 
 Generated books are run through the whole command at each depth, and compared with the plain model in
 src/model.tests. The scripts in test/ run the built program on an hour of audio, on a ten-minute
-window, on a chapter that changes during the run, and on tones that are checked again once the gain is
-applied.
+window, on a chapter that changes during the run, on real pipes, devices and sockets, and on tones that
+are checked again once the gain is applied.

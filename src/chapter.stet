@@ -1,5 +1,6 @@
 // Reads a chapter's file, and works out its three levels.
 
+import file_details
 import io
 import system
 import ./decibels { Level, Ratio }
@@ -79,10 +80,17 @@ pub fn read(path: Path, depth: Depth, window: Window) -> Chapter {
     }
   }
 
-  // An io.Error is never made up, or hidden.
-  claim (fails io.Error) == (io.reader failed _ or io.Reader.fill failed _)
+  // Nothing is read but a regular file, since a pipe whose writer died looks like one that ended.
+  claim before io.Reader.fill(input, _) {
+    file_details.open_regular_file(path) returned _ and input.name == path.display()
+  }
 
-  var input = io.reader(path), sound = Meter(window)
+  // An io.Error is never made up, or hidden.
+  claim (fails io.Error) == (file_details.open_regular_file failed _ or io.Reader.fill failed _)
+
+  // The library may respell the file's name, as in ./one, and `io.holds` goes by that name.
+  file = io.File.of(file_details.open_regular_file(path).into_handle(), path.display())
+  var input = file.into_reader(), sound = Meter(window)
   _ = input.fill(12)
   if is_wav(input.buffered()) { fail Unusable.has_header }
 

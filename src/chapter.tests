@@ -36,6 +36,13 @@ test "a file that can't be measured is refused" {
   expect read("missing", :bits_16, 1) fails io.Error { reason: :missing, .. }
 }
 
+test "a device is refused even if the first look at it fails" {
+  Fs.files["/dev/audio"] = [1, 0]
+  Fs.failing_calls = [0]
+  expect read("/dev/audio", :bits_16, 1) fails io.Error { reason: :not_file, .. }
+  expect Disk.open.calls.size == 1
+}
+
 test "audio that only resembles a WAV header is measured" {
   audio =
     each("RIFF", "RIFF....WAV", "RIFF....WAVe", "RIFF....AVI ", "RIFf....WAVE", ".RIFF....WAVE")

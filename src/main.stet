@@ -184,6 +184,9 @@ fn read_book(files: [cli.File], depth: Depth, window: Window) -> List<Chapter>? 
     } catch e {
       match e {
         chapter.Unusable(problem) => Log.line("levelcheck: {file}: {problem.message}")
+        io.Error { reason: :not_file, .. } => Log.line(
+          "levelcheck: {file}: this is not a regular file. Save the chapter to a file first"
+        )
         io.Error(cause) => Log.line("levelcheck: {file}: {cause.reason}")
       }
 

@@ -257,12 +257,17 @@ test "a disk that fails at any point gives no verdict" {
   expect whole.exit_code == 1
 
   // Each file is read, and then each is checked for changes. The later calls here are never made,
-  // so those runs are whole.
+  // so those runs are whole. So is one where the library can't see a file's kind before it opens
+  // it, since it looks again afterward.
   var outcomes =
     List.filled_by(30, call => call).map(call => check_with_faults(failing_calls: [call]))
   outcomes.dedup()
   expect outcomes == [
     refusal("soft: the system reported an error"),
+    whole,
+    refusal("soft: the system reported an error"),
+    refusal("loud: the system reported an error"),
+    whole,
     refusal("loud: the system reported an error"),
     refusal("soft: the system reported an error"),
     refusal("loud: the system reported an error"),
@@ -291,7 +296,7 @@ test "a chapter that's still being exported gets no verdict" with scenarios {
 }
 
 // What another program may do to a chapter.
-type Change = append | overwrite | shorten | replace | remove
+type Change = append | overwrite | shorten | replace | remove | replace_with_pipe
 
 fn Change.apply(self, name: Str) {
   clicked = concat([click, long_chapter()[2..]])
@@ -301,6 +306,10 @@ fn Change.apply(self, name: Str) {
     :shorten => io.open_to_write("./{name}").resize(20_000)
     :replace => io.save("./{name}", clicked)
     :remove => io.remove("./{name}")
+    :replace_with_pipe => {
+      file_details.make_pipe("pipe", 0o600)
+      io.rename("pipe", "./{name}")
+    }
   }
 }
 
@@ -309,7 +318,11 @@ test "a verdict is never on a chapter that changed while the book was being read
   with_tool(() => {
     var changed_runs = 0
     for operation in 1..=30 {
-      for file in ["one", "two"] { write_file(file, long_chapter()) }
+      for file in ["one", "two"] {
+        io.remove("./{file}")  // It may be a pipe by now.
+        write_file(file, long_chapter())
+      }
+
       (result, was_changed) = sim.pause_at_file_operation(
         operation,
         1m,

@@ -2,16 +2,12 @@
 
 import io
 
-// A file's identity, size and time of last change. It's none if the file is missing, or is a pipe
-// or a device, whose size and time say nothing of what was read.
+// A file's identity, size and time of last change. It's none if the file is missing.
 pub type Version = io.Stat?
 
 pub type Changed {}
 
-pub fn of(path: Path) -> Version {
-  stat = try io.stat(path)
-  if stat.kind is :file { stat } else { none }
-}
+pub fn of(path: Path) -> Version { io.stat(path) }
 
 // Fails unless the file is still at the version that it had earlier.
 pub fn confirm(path: Path, earlier: Version) {
