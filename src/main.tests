@@ -184,6 +184,80 @@ test "a file that can't be measured stops the run, and nothing is reported" with
   })
 }
 
+const sound = "dddddddd!!!!dddddddd"
+
+// Checks files that hold a few milliseconds of audio, written as text.
+fn check_text(arguments: Str) -> CommandResult {
+  run_command("--rate 1000 --min-rms -23 --max-rms -18 --max-peak -3 {arguments}")
+}
+
+fn other_format(name: Str, kind: Str) -> CommandResult {
+  refusal("{name}: this is {kind} file, and its header would be measured as sound")
+}
+
+test "a file in another format is refused, and the format is named" with scenarios {
+  (options, contents, kind) = each(
+    ("--bits 8 --window 2ms", "FORM1234AIFF{sound}", "an AIFF"),
+    ("--bits 8 --window 2ms", "FORM1234AIFC{sound}", "an AIFF"),
+    ("--bits 16 --window 2ms", "riff....................wave{sound}", "a Wave64"),
+    ("--bits 24 --window 2ms", "ID3\u{3}{sound}", "an MP3"),
+    ("--bits 32 --window 2ms", "1234ftypM4B {sound}", "an MP4"),
+    ("--bits 8 --window 2ms", "OggSftyp{sound}", "an Ogg"),
+    ("--bits 8 --window 2ms", "caff", "a CAF"),
+    ("--bits 16 --window 500ms", "fLaC!", "a FLAC"),  // It's also short, with a partial sample.
+  )
+
+  with_tool(() => {
+    write_file("one.raw", contents)
+    expect check_text("{options} --max-noise -20 one.raw") == other_format("one.raw", kind)
+  })
+}
+
+test "a file in another format stops the run, and the first is reported" with scenarios {
+  options = "--bits 8 --window 2ms --max-noise -20"
+  with_tool(() => {
+    write_file("one.raw", sound)
+    write_file("two.raw", "FORM1234AIFF{sound}")
+    expect check_text("{options} one.raw two.raw") == other_format("two.raw", "an AIFF")
+    expect check_text("{options} two.raw /dev/null") == other_format("two.raw", "an AIFF")
+    expect check_text("{options} /dev/null two.raw") == not_regular("/dev/null")
+
+    write_file("one.raw", "OggSftyp{sound}")
+    write_file("two.raw", "FORM1234AIFC{sound}")
+    expect check_text("{options} one.raw two.raw") == other_format("one.raw", "an Ogg")
+  })
+}
+
+test "a file that only resembles another format is measured, whatever its name" with scenarios {
+  with_tool(() => {
+    write_file("a.aiff", "FORM1234AIFX{sound}")
+    write_file("b.w64", "riff1234wave{sound}")
+    write_file("c.mp3", "ID3\u{5}{sound}")
+    write_file("d.flac", "xfLaC{sound}")
+    write_file("e.ogg", "oggs{sound}")
+    write_file("f.m4b", "ftyp{sound}")
+    write_file("g.caf", "caf")
+
+    files = "a.aiff b.w64 c.mp3 d.flac e.ogg f.m4b g.caf"
+    expect check_text("--bits 8 --window 2ms --max-noise -15 {files}") == CommandResult {
+      stdout: """
+        Chapter    Length  RMS dB  Peak dB  Noise dB  Quietest at  With no gain
+        a.aiff   0:00.032   -3.69    -2.08    -11.71     0:00.020  RMS too high, peak too high, noise too high
+        b.w64    0:00.032   -2.86    -0.57    -11.71     0:00.020  RMS too high, peak too high, noise too high
+        c.mp3    0:00.024   -3.40    -2.08    -11.71     0:00.012  RMS too high, peak too high, noise too high
+        d.flac   0:00.025   -2.86    -0.49    -11.71     0:00.013  RMS too high, peak too high, noise too high
+        e.ogg    0:00.024   -2.63    -0.86    -11.71     0:00.012  RMS too high, peak too high, noise too high
+        f.m4b    0:00.024   -2.55    -0.42    -11.71     0:00.012  RMS too high, peak too high, noise too high
+        g.caf    0:00.003   -2.13    -1.90     -2.25     0:00.000  RMS too high, peak too high, noise too high
+
+        Recommended gain: -17.6 dB
+        Every chapter meets every limit at any gain from -19.3 dB to -15.9 dB.
+
+        """,
+    }
+  })
+}
+
 test "a bad file stops the run wherever it's named, and the first is reported" with scenarios {
   with_tool(() => {
     write_chapter("one", speech: 3000, peak: 12_000, noise: 10)
