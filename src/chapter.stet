@@ -4,6 +4,7 @@ import file_details
 import io
 import system
 import ./decibels { Level, Ratio }
+import ./formats { Format }
 import ./meter { Measurement, Meter, Window }
 import ./pcm { Depth, Sample }
 
@@ -17,10 +18,12 @@ pub data Chapter {
 } where sample_count >= 0 and quietest_start >= 0
 
 // The reasons why a file that could be read can't be measured.
-pub table Unusable | message: LogLine {
-  has_header       | "this is a WAV file, and its header would be measured as sound"
-  partial_sample   | "the file ends partway through a sample. Is --bits right?"
-  too_short        | "the file is shorter than the --window that noise is measured over"
+pub type Unusable = has_header(Format) | partial_sample | too_short
+
+pub table Unusable.message(self) -> LogLine {
+  :has_header(format) => "this is {format.with_article} file, and its header would be measured as sound"
+  :partial_sample     => "the file ends partway through a sample. Is --bits right?"
+  :too_short          => "the file is shorter than the --window that noise is measured over"
 }
 
 // Says that `level` is the RMS of `count` samples whose squares add up to `energy`.
@@ -40,20 +43,9 @@ pub spec fn is_measured(chapter: Chapter, depth: Depth, window: Int) -> Bool {
     and meter.is_quietest(chapter.quietest_start, chapter.noise.ratio.energy, samples, window)
 }
 
-// A WAV header is a tag, four bytes of size, and "WAVE". The usual tag is "RIFF". "RF64" and "BW64"
-// allow files of over 4 GB, and "RIFX" is big-endian.
-spec fn has_wav_header(contents: [u8]) -> Bool {
-  contents.size >= 12
-    and contents[8..12] == "WAVE".bytes
-    and (contents[..4] == "RIFF".bytes
-      or contents[..4] == "RF64".bytes
-      or contents[..4] == "BW64".bytes
-      or contents[..4] == "RIFX".bytes)
-}
-
 // Why a file with these contents can't be measured, or none if it can.
 pub spec fn problem_with(contents: [u8], depth: Depth, window: Int) -> Unusable? {
-  if has_wav_header(contents) { return :has_header }
+  if formats.format_of(contents) is some(format) { return :has_header(format) }
   if contents.size % depth.bytes != 0 { return :partial_sample }
   if contents.size < window * depth.bytes { return :too_short }
   none
@@ -73,7 +65,7 @@ pub fn read(path: Path, depth: Depth, window: Window) -> Chapter {
     if io.holds(path.display(), contents) {
       fails io.Error or match problem_with(contents, depth, window) {
         none => succeeds
-        some(:has_header) => fails Unusable.has_header
+        some(:has_header(format)) => fails Unusable.has_header(format)
         some(:partial_sample) => fails Unusable.partial_sample
         some(:too_short) => fails Unusable.too_short
       }
@@ -92,7 +84,7 @@ pub fn read(path: Path, depth: Depth, window: Window) -> Chapter {
   file = io.File.of(file_details.open_regular_file(path).into_handle(), path.display())
   var input = file.into_reader(), sound = Meter(window)
   _ = input.fill(12)
-  if is_wav(input.buffered()) { fail Unusable.has_header }
+  if is_wav(input.buffered()) { fail Unusable.has_header(:wav) }
 
   while input.fill(depth.bytes) >= depth.bytes {
     invariant input.name == path.display() and input.end == system.no_limit

@@ -32,7 +32,7 @@ test "a file that can't be measured is refused" {
   expect read_bytes([], :bits_16, 1) fails Unusable.too_short
   expect read_bytes([1, 0, 1, 0], :bits_16, 3) fails Unusable.too_short
   expect read_bytes([1, 0, 1], :bits_16, 1) fails Unusable.partial_sample
-  expect read_bytes("RIFF....WAVEfmt ", :bits_16, 1) fails Unusable.has_header
+  expect read_bytes("RIFF....WAVEfmt ", :bits_16, 1) fails Unusable.has_header(:wav)
   expect read("missing", :bits_16, 1) fails io.Error { reason: :missing, .. }
 }
 
@@ -50,13 +50,64 @@ test "audio that only resembles a WAV header is measured" {
 }
 
 test "a WAV header is refused even with nothing after it" {
-  expect read_bytes("RIFF....WAVE", each(Depth.all), 1) fails Unusable.has_header
+  expect read_bytes("RIFF....WAVE", each(Depth.all), 1) fails Unusable.has_header(:wav)
 }
 
 test "the 64-bit and big-endian forms of WAV are refused too" {
   tag = each("RF64", "BW64", "RIFX")
-  expect read_bytes("{tag}....WAVEds64", :bits_16, 1) fails Unusable.has_header
+  expect read_bytes("{tag}....WAVEds64", :bits_16, 1) fails Unusable.has_header(:wav)
   expect read_bytes("{tag}....wave", :bits_16, 1).sample_count == 6
+}
+
+// Every signature, with a dot for each byte that may be anything.
+const signatures: List<(Text, Format)> = [
+  ("RIFF....WAVE", :wav),
+  ("RF64....WAVE", :wav),
+  ("BW64....WAVE", :wav),
+  ("RIFX....WAVE", :wav),
+  ("FORM....AIFF", :aiff),
+  ("FORM....AIFC", :aiff),
+  ("riff....................wave", :wave64),
+  ("ID3\u{2}", :mp3),
+  ("ID3\u{3}", :mp3),
+  ("ID3\u{4}", :mp3),
+  ("fLaC", :flac),
+  ("OggS", :ogg),
+  ("caff", :caf),
+  ("....ftyp", :mp4),
+]
+
+fn begins_with(bytes: [u8], signature: Str) -> Bool {
+  if bytes.size < signature.size { return false }
+  for at, wanted in signature.bytes {
+    if wanted != '.' and bytes[at] != wanted { return false }
+  }
+
+  true
+}
+
+fn expect_refused_just_for_a_signature(bytes: [u8]) {
+  if signatures.first_where(((signature, _)) => begins_with(bytes, signature))
+      is some((_, format)) {
+    expect read_bytes(bytes, :bits_8, 1) fails Unusable.has_header(format)
+  } else {
+    expect read_bytes(bytes, :bits_8, 1).sample_count == bytes.size
+  }
+}
+
+test "a signature has to be whole and exact, and the first that matches counts" {
+  (signature, _) = each(signatures)
+  for size in 1..=signature.size { expect_refused_just_for_a_signature(signature.bytes[..size]) }
+  expect_refused_just_for_a_signature(".{signature}")
+  expect_refused_just_for_a_signature(signature.replace("....", "ftyp") + "ftyp")
+
+  for at in 0..signature.size {
+    for byte in 0..256 {
+      var bytes = copy signature.bytes
+      bytes[at] = u8(byte)
+      expect_refused_just_for_a_signature(bytes)
+    }
+  }
 }
 
 test "a file is measured just if it's whole samples that fill the window" {

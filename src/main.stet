@@ -183,7 +183,7 @@ fn read_book(files: [cli.File], depth: Depth, window: Window) -> List<Chapter>? 
       book.push(chapter.read(file.path(), depth, window))
     } catch e {
       match e {
-        chapter.Unusable(problem) => Log.line("levelcheck: {file}: {problem.message}")
+        chapter.Unusable(problem) => Log.line("levelcheck: {file}: {problem.message()}")
         io.Error { reason: :not_file, .. } => Log.line(
           "levelcheck: {file}: this is not a regular file. Save the chapter to a file first"
         )

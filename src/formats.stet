@@ -1,0 +1,37 @@
+// The audio formats that can be told from raw samples by how their files begin.
+
+pub table Format | with_article: LogLine {
+  wav            | "a WAV"
+  aiff           | "an AIFF"
+  wave64         | "a Wave64"
+  mp3            | "an MP3"
+  flac           | "a FLAC"
+  ogg            | "an Ogg"
+  caf            | "a CAF"
+  mp4            | "an MP4"
+}
+
+spec fn has_at(contents: [u8], at: Size, tag: Str) -> Bool {
+  contents.size >= at + tag.size and contents[at..at + tag.size] == tag.bytes
+}
+
+// The format of a file with these contents, or none if it's taken to be raw.
+pub spec fn format_of(contents: [u8]) -> Format? {
+  // WAV's usual tag is "RIFF". "RF64" and "BW64" allow files of over 4 GB, and "RIFX" is
+  // big-endian.
+  has_wav_tag = has_at(contents, 0, "RIFF")
+    or has_at(contents, 0, "RF64")
+    or has_at(contents, 0, "BW64")
+    or has_at(contents, 0, "RIFX")
+  has_aiff_type = has_at(contents, 8, "AIFF") or has_at(contents, 8, "AIFC")
+
+  if has_wav_tag and has_at(contents, 8, "WAVE") { return :wav }
+  if has_at(contents, 0, "FORM") and has_aiff_type { return :aiff }
+  if has_at(contents, 0, "riff") and has_at(contents, 24, "wave") { return :wave64 }
+  if has_at(contents, 0, "ID3") and contents.size >= 4 and 2 <= contents[3] <= 4 { return :mp3 }
+  if has_at(contents, 0, "fLaC") { return :flac }
+  if has_at(contents, 0, "OggS") { return :ogg }
+  if has_at(contents, 0, "caff") { return :caf }
+  if has_at(contents, 4, "ftyp") { return :mp4 }
+  none
+}
