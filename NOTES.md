@@ -1,10 +1,7 @@
 # Notes
 
 ## Open questions
-- **Should a file in another format, such as Wave64, AIFF or FLAC, be refused?** The spec says that
-  chapters are raw, and any bytes can be raw audio. We refuse only WAV, as the likeliest mistake. So a
-  passing chapter saved as Wave64 is told that its peak is too high, since its header reads as -0.77 dB.
-  The alternative is a list of known headers to refuse.
+None.
 
 ## Rules that must always hold
 1. If I apply the recommended gain exactly, every chapter meets every limit. Rounding a level or a gain
@@ -20,14 +17,16 @@
 8. 0 dB is 32767 at 16 bits, and likewise at other depths. So -32768 measures just above zero.
 9. The ends of the RMS range pass, and a peak or a noise floor at its ceiling fails.
 10. A gain is an exact multiplication, with no allowance for an editor's rounding or dither.
+11. A file with one of the signatures in README.md is never measured as raw sound, and no other file is
+    refused as being in another format.
 
 ## Other rules
 - Pure silence has the level `-inf`. It's under every ceiling, so a window of digital silence passes
   as a noise floor, and the report points that out. A wholly silent chapter can never reach the RMS
   range, and is listed as a conflict by itself.
-- A file is refused if it's shorter than the window, ends partway through a sample, or begins with a
-  WAV header: `RIFF`, `RF64`, `BW64` or `RIFX`, any four bytes, and `WAVE`. Any other file that can be
-  read is measured, so another format's header counts as sound. The run stops at the first refusal.
+- A regular file is refused if it has a signature, ends partway through a sample, or is shorter than
+  the window, and the first of those is the reason given. Any other that can be read is measured. The
+  run stops at the first refusal.
 - Once every chapter has been read, a file is refused if it's gone or replaced, or if its size or time
   isn't what it was before it was read. An export that writes nothing during the run isn't noticed, nor
   is a change that keeps both. A file that shrinks as it's read is called "busy".

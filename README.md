@@ -53,6 +53,24 @@ Each "or higher" line conflicts with at least one "or lower" line, and the rever
 
 An hour of audio takes about a second, and only one window of it is in memory at a time.
 
+### Other formats
+A file that begins with one of these signatures is refused, and the message names its format. The
+match is exact, the first that matches counts, and the file's name plays no part.
+
+| Format | The file begins with |
+|-|-|
+| WAV | `RIFF`, `RF64`, `BW64` or `RIFX`, any 4 bytes, then `WAVE` |
+| AIFF | `FORM`, any 4 bytes, then `AIFF` or `AIFC` |
+| Wave64 | `riff`, any 20 bytes, then `wave` |
+| MP3 | `ID3`, then a byte of value 2, 3 or 4 |
+| FLAC | `fLaC` |
+| Ogg | `OggS` |
+| CAF | `caff` |
+| MP4 | any 4 bytes, then `ftyp` |
+
+Anything else is measured as raw. **An MP3 with no tag, and raw audio that's stereo, unsigned or
+big-endian, can't be recognized, and give false levels.**
+
 ## What's proved
 These hold for every book, and for the text that the command prints. Where they speak of a file's
 contents, they suppose that it doesn't change while it's read.
@@ -68,10 +86,11 @@ contents, they suppose that it doesn't change while it's read.
   for each chapter and limit that can't be met, either alone or together with one other, and no more.
 - A level in the table is within 0.01 dB of the true one, and on the same side of its limits. A row
   has its own chapter's name and times, and names just the limits that the chapter breaks.
-- A file that can be read is refused if it has a WAV header, ends partway through a sample or is
-  shorter than the window. Otherwise it's only refused by the check for changes, which every file gets
-  once they've all been read. A file that's refused or can't be read stops the run with no report.
 - A chapter is only measured if it was opened as a regular file.
+- A regular file that can be read is refused if it has one of the signatures above, ends partway through
+  a sample or is shorter than the window, and for the first of those reasons. Otherwise it's only
+  refused by the check for changes, which every file gets once they've all been read. A file that's
+  refused or can't be read stops the run with no report.
 - Once the command line is parsed, the exit code is 0 or 1 only if the whole report was written, and
   then it agrees with the verdict. It's 3 if the write failed. It's 2 just for such a file, a wrong
   `--bits`, or a window that's empty or longer than any file.
@@ -92,7 +111,8 @@ The claims on `main` tie these together, and src/promises.stet says what the rep
 - Parsing the command line, its defaults, and the exit code when it's rejected.
 - That the check for changes refuses a file that has changed, and passes one that hasn't.
 - That pipes, devices and sockets are refused at once and left unread, and that links are followed.
-- The messages on standard error, and that the first bad file is the one reported.
+- The messages on standard error, with the formats' names, and that the first bad file is the one
+  reported.
 - That `excess` agrees with the logarithm, that a printed level is the *nearest* fair hundredth, and
   that of equally quiet stretches the first is reported.
 - The tables' headings and layout, and the spelling of numbers and file names.

@@ -83,8 +83,8 @@ pub fn read(path: Path, depth: Depth, window: Window) -> Chapter {
   // The library may respell the file's name, as in ./one, and `io.holds` goes by that name.
   file = io.File.of(file_details.open_regular_file(path).into_handle(), path.display())
   var input = file.into_reader(), sound = Meter(window)
-  _ = input.fill(12)
-  if is_wav(input.buffered()) { fail Unusable.has_header(:wav) }
+  _ = input.fill(formats.longest_signature)
+  if formats.detect(input.buffered()) is some(format) { fail Unusable.has_header(format) }
 
   while input.fill(depth.bytes) >= depth.bytes {
     invariant input.name == path.display() and input.end == system.no_limit
@@ -102,12 +102,6 @@ pub fn read(path: Path, depth: Depth, window: Window) -> Chapter {
 
   if not input.buffered().is_empty() { fail Unusable.partial_sample }
   from_meter(sound, depth) else fail Unusable.too_short
-}
-
-fn is_wav(start: [u8]) -> Bool {
-  start.size >= 12
-    and start[8..].starts_with("WAVE")
-    and ["RIFF", "RF64", "BW64", "RIFX"].any(tag => start.starts_with(tag))
 }
 
 // Adds all the whole samples in `bytes`, and returns the number of bytes that they take.

@@ -35,3 +35,23 @@ pub spec fn format_of(contents: [u8]) -> Format? {
   if has_at(contents, 4, "ftyp") { return :mp4 }
   none
 }
+
+// The number of bytes in the longest signature, which is Wave64's.
+pub const longest_signature = 28
+
+// Returns the format whose signature `start` begins with. If there are two, the earlier one counts.
+pub fn detect(start: [u8]) -> Format? {
+  claim result == format_of(start)
+
+  match (start.slice(0, 4), start.slice(4, 8), start.slice(8, 12), start.slice(24, 28)) {
+    (some("RIFF" | "RF64" | "BW64" | "RIFX"), _, some("WAVE"), _) => :wav
+    (some("FORM"), _, some("AIFF" | "AIFC"), _) => :aiff
+    (some("riff"), _, _, some("wave")) => :wave64
+    (some("ID3\u{2}" | "ID3\u{3}" | "ID3\u{4}"), _, _, _) => :mp3
+    (some("fLaC"), _, _, _) => :flac
+    (some("OggS"), _, _, _) => :ogg
+    (some("caff"), _, _, _) => :caf
+    (_, some("ftyp"), _, _) => :mp4
+    else => none
+  }
+}
