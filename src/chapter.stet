@@ -7,11 +7,16 @@ import ./decibels { Level, Ratio }
 import ./formats { Format }
 import ./meter { Measurement, Meter, Window }
 import ./pcm { Depth, Sample }
+import ./timing { SampleRate }
+
+// What the command line says about how to measure a file.
+pub data Settings { rate: SampleRate, depth: Depth, window: Duration }
 
 pub data Chapter {
   rms: Level,
   peak: Level,
   noise: Level,
+  rate: SampleRate,
   sample_count: Int,
   quietest_start: Int,  // The first sample of the stretch that `noise` is the level of.
   samples: ProofOnly<List<Sample>>,
@@ -43,27 +48,55 @@ pub spec fn is_measured(chapter: Chapter, depth: Depth, window: Int) -> Bool {
     and meter.is_quietest(chapter.quietest_start, chapter.noise.ratio.energy, samples, window)
 }
 
+// Says that the chapter was measured at this rate, over the fewest samples that last for `length`.
+pub spec fn is_measured_at(
+  chapter: Chapter,
+  depth: Depth,
+  rate: SampleRate,
+  length: Duration,
+) -> Bool {
+  chapter.rate == rate and any window: Window {
+    timing.is_window_of(window, length, rate) and is_measured(chapter, depth, window)
+  }
+}
+
 // Why a file with these contents can't be measured, or none if it can.
-pub spec fn problem_with(contents: [u8], depth: Depth, window: Int) -> Unusable? {
+pub spec fn problem_with(contents: [u8], settings: Settings) -> Unusable? {
   if formats.format_of(contents) is some(format) { return :has_header(format) }
-  if contents.size % depth.bytes != 0 { return :partial_sample }
-  if contents.size < window * depth.bytes { return :too_short }
+  problem_with_sound(contents.size, settings.depth.bytes, settings.rate, settings.window)
+}
+
+// The same, for `size` bytes of samples.
+spec fn problem_with_sound(
+  size: Int,
+  block_size: Int,
+  rate: SampleRate,
+  window: Duration,
+) -> Unusable? {
+  require block_size >= 1
+
+  if not timing.is_valid_window(window, rate) { return :too_short }
+  if size % block_size != 0 { return :partial_sample }
+  if size / block_size * 1_000_000 < window.micros() * rate { return :too_short }
   none
 }
 
-pub fn read(path: Path, depth: Depth, window: Window) -> Chapter {
+pub fn read(path: Path, settings: Settings) -> Chapter {
   claim never uses files except [files.read]
-  claim if succeeds { is_measured(result, depth, window) }
+  claim if succeeds {
+    is_measured_at(result, settings.depth, settings.rate, settings.window)
+  }
+
   claim every contents: List<u8> {
     if succeeds and io.holds(path.display(), contents) {
-      pcm.encodes(contents, depth, result.samples)
+      pcm.encodes(contents, settings.depth, result.samples)
     }
   }
 
   // A file that can be read is refused just if it has a problem, and for that problem.
   claim every contents: List<u8> {
     if io.holds(path.display(), contents) {
-      fails io.Error or match problem_with(contents, depth, window) {
+      fails io.Error or match problem_with(contents, settings) {
         none => succeeds
         some(:has_header(format)) => fails Unusable.has_header(format)
         some(:partial_sample) => fails Unusable.partial_sample
@@ -82,10 +115,13 @@ pub fn read(path: Path, depth: Depth, window: Window) -> Chapter {
 
   // The library may respell the file's name, as in ./one, and `io.holds` goes by that name.
   file = io.File.of(file_details.open_regular_file(path).into_handle(), path.display())
-  var input = file.into_reader(), sound = Meter(window)
+  var input = file.into_reader()
   _ = input.fill(formats.longest_signature)
   if formats.detect(input.buffered()) is some(format) { fail Unusable.has_header(format) }
 
+  depth = settings.depth
+  window = timing.window_of(settings.window, settings.rate) else fail Unusable.too_short
+  var sound = Meter(window)
   while input.fill(depth.bytes) >= depth.bytes {
     invariant input.name == path.display() and input.end == system.no_limit
     invariant sound.window == window
@@ -101,7 +137,7 @@ pub fn read(path: Path, depth: Depth, window: Window) -> Chapter {
   }
 
   if not input.buffered().is_empty() { fail Unusable.partial_sample }
-  from_meter(sound, depth) else fail Unusable.too_short
+  from_meter(sound, depth, settings.rate) else fail Unusable.too_short
 }
 
 // Adds all the whole samples in `bytes`, and returns the number of bytes that they take.
@@ -120,10 +156,12 @@ fn add_samples(edit sound: Meter, bytes: [u8], depth: Depth) -> Int {
 }
 
 // Returns none if the samples don't fill a window.
-pub fn from_meter(sound: Meter, depth: Depth) -> Chapter? {
+pub fn from_meter(sound: Meter, depth: Depth, rate: SampleRate) -> Chapter? {
   claim (result is none) == (sound.count < sound.window)
   claim if result is some(chapter) {
-    chapter.samples == sound.heard and is_measured(chapter, depth, sound.window)
+    chapter.samples == sound.heard
+      and chapter.rate == rate
+      and is_measured(chapter, depth, sound.window)
   }
 
   Measurement { count, energy, peak, quietest } = try sound.measurement()
@@ -131,6 +169,7 @@ pub fn from_meter(sound: Meter, depth: Depth) -> Chapter? {
     rms: rms_level(energy, count, depth),
     peak: rms_level(i128(peak) * peak, 1, depth),
     noise: rms_level(quietest.energy, sound.window, depth),
+    rate,
     sample_count: count,
     quietest_start: quietest.start,
     samples: sound.heard,

@@ -2,9 +2,14 @@ import system { FakeDisk }
 
 with Fs, Disk, FileInfo, FileControl = FakeDisk.new()
 
+// At this rate, a sample lasts for a millisecond.
+fn raw(depth: Depth, window: Window) -> Settings {
+  Settings { rate: 1000, depth, window: Duration.from_ms(window) }
+}
+
 fn read_bytes(bytes: [u8], depth: Depth, window: Window) -> Chapter {
   Fs.files["chapter"] = bytes
-  read("chapter", depth, window)
+  read("chapter", raw(depth, window))
 }
 
 test "levels are relative to the largest sample" {
@@ -13,6 +18,13 @@ test "levels are relative to the largest sample" {
   expect chapter.peak.ratio == Ratio { energy: 127 * 127, full_scale: 127 * 127 }
   expect chapter.noise.ratio == Ratio { energy: 1, full_scale: 2 * 127 * 127 }
   expect chapter.sample_count == 4 and chapter.quietest_start == 1
+}
+
+test "a chapter keeps its rate, and its window follows it" {
+  Fs.files["chapter"] = [9, 1, 1, 1, 9]
+  (rate, window) = each((2, 1), (3, 2), (6, 3))
+  chapter = read("chapter", Settings { rate, depth: :bits_8, window: 500ms })
+  expect chapter.rate == rate and chapter.noise.ratio.energy == window
 }
 
 test "samples and stretches may straddle the reader's chunks" {
@@ -33,13 +45,13 @@ test "a file that can't be measured is refused" {
   expect read_bytes([1, 0, 1, 0], :bits_16, 3) fails Unusable.too_short
   expect read_bytes([1, 0, 1], :bits_16, 1) fails Unusable.partial_sample
   expect read_bytes("RIFF....WAVEfmt ", :bits_16, 1) fails Unusable.has_header(:wav)
-  expect read("missing", :bits_16, 1) fails io.Error { reason: :missing, .. }
+  expect read("missing", raw(:bits_16, 1)) fails io.Error { reason: :missing, .. }
 }
 
 test "a device is refused even if the first look at it fails" {
   Fs.files["/dev/audio"] = [1, 0]
   Fs.failing_calls = [0]
-  expect read("/dev/audio", :bits_16, 1) fails io.Error { reason: :not_file, .. }
+  expect read("/dev/audio", raw(:bits_16, 1)) fails io.Error { reason: :not_file, .. }
   expect Disk.open.calls.size == 1
 }
 

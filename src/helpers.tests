@@ -9,5 +9,5 @@ pub const usual_limits = Limits { min_rms: -23, max_rms: -18, max_peak: -3, max_
 pub fn chapter_of(samples: [Sample]) -> Chapter {
   var sound = Meter(1)
   for sample in samples { sound.add(sample) }
-  chapter.from_meter(sound, :bits_16) else panic("a test's chapter has samples")
+  chapter.from_meter(sound, :bits_16, 44_100) else panic("a test's chapter has samples")
 }

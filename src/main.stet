@@ -1,9 +1,8 @@
 import cli
 import io
-import ./chapter { Chapter }
+import ./chapter { Chapter, Settings }
 import ./gains
 import ./limits { Limits, Threshold }
-import ./meter { Window }
 import ./pcm { Depth }
 import ./promises
 import ./report
@@ -51,20 +50,22 @@ spec fn has_valid_format(options: Options) -> Bool {
   options.bits is 8 | 16 | 24 | 32 and timing.is_valid_window(options.window, options.rate)
 }
 
-// Says that the options ask for this depth, and for a window of this many samples.
-spec fn asks_for(options: Options, depth: Depth, window: Int) -> Bool {
-  8 * depth.bytes == options.bits and timing.is_window_of(window, options.window, options.rate)
+spec fn asks_for(options: Options, settings: Settings) -> Bool {
+  settings.rate == options.rate
+    and 8 * settings.depth.bytes == options.bits
+    and settings.window == options.window
 }
 
 // Says that `book` has the measurements of these files, one for one, if they held still.
-spec fn is_book_of(book: [Chapter], files: [cli.File], depth: Depth, window: Int) -> Bool {
+spec fn is_book_of(book: [Chapter], files: [cli.File], settings: Settings) -> Bool {
   book.size == files.size and every index, measured in book {
-    chapter.is_measured(measured, depth, window) and every contents: List<u8> {
-      if io.holds(files[index].path().display(), contents) {
-        chapter.problem_with(contents, depth, window) is none
-          and pcm.encodes(contents, depth, measured.samples)
+    chapter.is_measured_at(measured, settings.depth, settings.rate, settings.window)
+      and every contents: List<u8> {
+        if io.holds(files[index].path().display(), contents) {
+          chapter.problem_with(contents, settings) is none
+            and pcm.encodes(contents, settings.depth, measured.samples)
+        }
       }
-    }
   }
 }
 
@@ -79,15 +80,13 @@ spec fn are_limits_in(options: Options, limits: Limits) -> Bool {
 spec fn is_answer(text: [u8], has_gain: Bool, options: Options) -> Bool {
   names = options.files.map(file => "{file}")
   any book: List<Chapter> {
-    (any depth: Depth {
-      any window: Window {
-        asks_for(options, depth, window) and is_book_of(book, options.files, depth, window)
-      }
+    (any settings: Settings {
+      asks_for(options, settings) and is_book_of(book, options.files, settings)
     })
       and any limits: Limits {
         are_limits_in(options, limits)
           and has_gain == gains.can_pass(book, limits)
-          and promises.is_report(text, names, book, limits, options.rate)
+          and promises.is_report(text, names, book, limits)
       }
   }
 }
@@ -135,23 +134,28 @@ fn main() -> u8 {
       or any cli.read<Options>(_, _, _, _, _) returned options { not has_valid_format(options) }
   }
 
-  claim before chapter.read(path, depth, window) {
+  claim before chapter.read(path, settings) {
     any cli.read<Options>(_, _, _, _, _) returned options {
-      asks_for(options, depth, window) and any file in options.files { file.path() == path }
+      has_valid_format(options)
+        and asks_for(options, settings)
+        and any file in options.files { file.path() == path }
     }
   }
 
   options = cli.read<Options>(program) catch e { return cli.report(e) }
   depth = Depth.of_bits(options.bits) else return refuse("--bits must be 8, 16, 24 or 32")
-  window = timing.window_of(options.window, options.rate)
-    else return refuse("--window must be longer than zero, and short enough to fit in a file")
-  book = read_book(options.files, depth, window) else return bad_input
+  if timing.window_of(options.window, options.rate) is none {
+    return refuse("--window must be longer than zero, and short enough to fit in a file")
+  }
+
+  settings = Settings { rate: options.rate, depth, window: options.window }
+  book = read_book(options.files, settings) else return bad_input
 
   names = options.files.map(file => "{file}")
   publisher = options.limits()
-  findings = report.of(names, book, publisher, options.rate)
-  prove asks_for(options, depth, window)
-  prove is_book_of(book, options.files, depth, window)
+  findings = report.of(names, book, publisher)
+  prove asks_for(options, settings)
+  prove is_book_of(book, options.files, settings)
   prove are_limits_in(options, publisher)
   io.write_stdout(findings.text) catch e {
     return io.report(output_lost, "levelcheck: the report is incomplete: {e}")
@@ -161,12 +165,12 @@ fn main() -> u8 {
 }
 
 // Measures every file. At the first that can't be measured, it says why and returns none.
-fn read_book(files: [cli.File], depth: Depth, window: Window) -> List<Chapter>? {
+fn read_book(files: [cli.File], settings: Settings) -> List<Chapter>? {
   claim (result is none) == was_file_refused()
-  claim if result is some(book) { is_book_of(book, files, depth, window) }
+  claim if result is some(book) { is_book_of(book, files, settings) }
 
   // Each file's version is noted before it's read, and confirmed once all the reading is over.
-  claim before chapter.read(path, _, _) {
+  claim before chapter.read(path, _) {
     version.of(path) returned _ and version.confirm never called
   }
 
@@ -176,11 +180,11 @@ fn read_book(files: [cli.File], depth: Depth, window: Window) -> List<Chapter>? 
 
   var book = List<Chapter>(), versions = List<Version>()
   for index, file in files {
-    invariant is_book_of(book, files[..index], depth, window)
+    invariant is_book_of(book, files[..index], settings)
 
     {
       versions.push(version.of(file.path()))
-      book.push(chapter.read(file.path(), depth, window))
+      book.push(chapter.read(file.path(), settings))
     } catch e {
       match e {
         chapter.Unusable(problem) => Log.line("levelcheck: {file}: {problem.message()}")

@@ -7,21 +7,13 @@ import ./chapter { Chapter }
 import ./decibels { Decibels }
 import ./gains { Demand, Span }
 import ./limits { Allowed, Gain, Limit, Limits, meets }
-import ./timing { SampleRate, clock_time }
+import ./timing { clock_time }
 
 // Says that `text` is the measurements, a blank line and the verdict, and nothing else.
-pub spec fn is_report(
-  text: [u8],
-  names: [Text],
-  book: [Chapter],
-  limits: Limits,
-  rate: SampleRate,
-) -> Bool {
+pub spec fn is_report(text: [u8], names: [Text], book: [Chapter], limits: Limits) -> Bool {
   opaque
   any measurements: Text {
-    any verdict: Text {
-      joins(text, measurements, verdict, names, book, limits, rate)
-    }
+    any verdict: Text { joins(text, measurements, verdict, names, book, limits) }
   }
 }
 
@@ -32,11 +24,10 @@ pub spec fn joins(
   names: [Text],
   book: [Chapter],
   limits: Limits,
-  rate: SampleRate,
 ) -> Bool {
   opaque
   text == measurements.bytes + "\n".bytes + verdict.bytes
-    and is_measurement_table(measurements.bytes, names, book, limits, rate)
+    and is_measurement_table(measurements.bytes, names, book, limits)
     and is_verdict(verdict.bytes, names, book, limits)
 }
 
@@ -46,10 +37,9 @@ pub spec fn is_measurement_table(
   names: [Text],
   book: [Chapter],
   limits: Limits,
-  rate: SampleRate,
 ) -> Bool {
   any rows: List<List<Text>> {
-    are_chapter_rows(rows, names, book, limits, rate)
+    are_chapter_rows(rows, names, book, limits)
       and text
         == unicode.format_table(rows, [:left, :right, :right, :right, :right, :right]).bytes
           + note_on_silence(book)
@@ -61,29 +51,22 @@ pub spec fn are_chapter_rows(
   names: [Text],
   book: [Chapter],
   limits: Limits,
-  rate: SampleRate,
 ) -> Bool {
   rows.size == 1 + book.size and book.size <= names.size and every index, measured in book {
-    is_chapter_row(rows[1 + index], names[index], measured, limits, rate)
+    is_chapter_row(rows[1 + index], names[index], measured, limits)
   }
 }
 
 // The claims on `Limits.readings` say how its numbers relate to the true levels.
-pub spec fn is_chapter_row(
-  row: [Text],
-  name: Str,
-  measured: Chapter,
-  limits: Limits,
-  rate: SampleRate,
-) -> Bool {
+pub spec fn is_chapter_row(row: [Text], name: Str, measured: Chapter, limits: Limits) -> Bool {
   readings = limits.readings(measured)
   row is [title, length, rms, peak, noise, quietest_at, status]
     and title == name
-    and length == clock_time(measured.sample_count, rate)
+    and length == clock_time(measured.sample_count, measured.rate)
     and rms.bytes == level_words(readings.rms)
     and peak.bytes == level_words(readings.peak)
     and noise.bytes == level_words(readings.noise)
-    and quietest_at == clock_time(measured.quietest_start, rate)
+    and quietest_at == clock_time(measured.quietest_start, measured.rate)
     and status.bytes == status_words(measured, limits)
 }
 

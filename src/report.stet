@@ -6,35 +6,35 @@ import ./decibels { Decibels }
 import ./gains { Demand, Span }
 import ./limits { Allowed, Gain, Limit, Limits }
 import ./promises
-import ./timing { SampleRate, clock_time }
+import ./timing { clock_time }
 
 // What to print, and whether it recommends a gain.
 pub data Report { has_gain: Bool, text: Text }
 
 // `names` has the name of each chapter, in the same order.
-pub fn of(names: [Text], book: [Chapter], limits: Limits, rate: SampleRate) -> Report {
+pub fn of(names: [Text], book: [Chapter], limits: Limits) -> Report {
   require names.size == book.size
   claim result.has_gain == gains.can_pass(book, limits)
-  claim promises.is_report(result.text.bytes, names, book, limits, rate)
+  claim promises.is_report(result.text.bytes, names, book, limits)
 
-  levels = measurements(names, book, limits, rate)
+  levels = measurements(names, book, limits)
   ending = verdict(names, book, limits)
   text = "{levels}\n{ending.text}"
-  prove promises.joins(text.bytes, levels, ending.text, names, book, limits, rate)
+  prove promises.joins(text.bytes, levels, ending.text, names, book, limits)
   Report { ..ending, text }
 }
 
-fn measurements(names: [Text], book: [Chapter], limits: Limits, rate: SampleRate) -> Text {
+fn measurements(names: [Text], book: [Chapter], limits: Limits) -> Text {
   require names.size == book.size
-  claim promises.is_measurement_table(result.bytes, names, book, limits, rate)
+  claim promises.is_measurement_table(result.bytes, names, book, limits)
 
   var rows: List<List<Text>> = [
     ["Chapter", "Length", "RMS dB", "Peak dB", "Noise dB", "Quietest at", "With no gain"],
   ]
   for index, measured in book {
-    invariant promises.are_chapter_rows(rows, names, book[..index], limits, rate)
+    invariant promises.are_chapter_rows(rows, names, book[..index], limits)
 
-    rows.push(chapter_row(names[index], measured, limits, rate))
+    rows.push(chapter_row(names[index], measured, limits))
   }
 
   var text = unicode.format_table(rows, [:left, :right, :right, :right, :right, :right])
@@ -47,17 +47,17 @@ fn measurements(names: [Text], book: [Chapter], limits: Limits, rate: SampleRate
   text
 }
 
-fn chapter_row(name: Str, measured: Chapter, limits: Limits, rate: SampleRate) -> List<Text> {
-  claim promises.is_chapter_row(result, name, measured, limits, rate)
+fn chapter_row(name: Str, measured: Chapter, limits: Limits) -> List<Text> {
+  claim promises.is_chapter_row(result, name, measured, limits)
 
   readings = limits.readings(measured)
   [
     name,
-    clock_time(measured.sample_count, rate),
+    clock_time(measured.sample_count, measured.rate),
     reading_text(readings.rms),
     reading_text(readings.peak),
     reading_text(readings.noise),
-    clock_time(measured.quietest_start, rate),
+    clock_time(measured.quietest_start, measured.rate),
     status_text(measured, limits),
   ]
 }
