@@ -1,17 +1,19 @@
 // Reads a chapter's file, and works out its three levels.
 
 import file_details
+import hint
 import io
 import system
 import ./decibels { Level, Ratio }
 import ./formats { Format }
 import ./meter { Measurement, Meter, Window }
-import ./pcm { Depth, Sample }
+import ./pcm { Depth, Encoding, Sample }
 import ./timing { SampleRate }
 
 // What the command line says about how to measure a file.
 pub data Settings { rate: SampleRate, depth: Depth, window: Duration }
 
+// The measurements of one channel, since each counts as a chapter.
 pub data Chapter {
   rms: Level,
   peak: Level,
@@ -49,15 +51,35 @@ pub spec fn is_measured(chapter: Chapter, depth: Depth, window: Int) -> Bool {
 }
 
 // Says that the chapter was measured at this rate, over the fewest samples that last for `length`.
-pub spec fn is_measured_at(
-  chapter: Chapter,
-  depth: Depth,
-  rate: SampleRate,
-  length: Duration,
-) -> Bool {
+spec fn is_measured_at(chapter: Chapter, depth: Depth, rate: SampleRate, length: Duration) -> Bool {
   chapter.rate == rate and any window: Window {
     timing.is_window_of(window, length, rate) and is_measured(chapter, depth, window)
   }
+}
+
+// Says that these are the measurements of each channel of the sound in `bytes`, in order.
+spec fn are_channels_in(
+  channels: [Chapter],
+  bytes: [u8],
+  encoding: Encoding,
+  rate: SampleRate,
+  window: Duration,
+) -> Bool {
+  channels.size == encoding.channels and every channel, measured in channels {
+    is_measured_at(measured, encoding.depth, rate, window)
+      and pcm.encodes(bytes, encoding, channel, measured.samples)
+  }
+}
+
+// Says that these are the measurements of each channel of a file with these contents.
+pub spec fn are_channels_of(channels: [Chapter], contents: [u8], settings: Settings) -> Bool {
+  are_channels_in(
+    channels,
+    contents,
+    Encoding { depth: settings.depth },
+    settings.rate,
+    settings.window,
+  )
 }
 
 // Why a file with these contents can't be measured, or none if it can.
@@ -81,15 +103,13 @@ spec fn problem_with_sound(
   none
 }
 
-pub fn read(path: Path, settings: Settings) -> Chapter {
-  claim never uses files except [files.read]
-  claim if succeeds {
-    is_measured_at(result, settings.depth, settings.rate, settings.window)
-  }
+pub type Channels = List<Chapter> where 1 <= it.size <= 2
 
+pub fn read(path: Path, settings: Settings) -> Channels {
+  claim never uses files except [files.read]
   claim every contents: List<u8> {
     if succeeds and io.holds(path.display(), contents) {
-      pcm.encodes(contents, settings.depth, result.samples)
+      are_channels_of(result, contents, settings)
     }
   }
 
@@ -119,40 +139,53 @@ pub fn read(path: Path, settings: Settings) -> Chapter {
   _ = input.fill(formats.longest_signature)
   if formats.detect(input.buffered()) is some(format) { fail Unusable.has_header(format) }
 
-  depth = settings.depth
-  window = timing.window_of(settings.window, settings.rate) else fail Unusable.too_short
-  var sound = Meter(window)
-  while input.fill(depth.bytes) >= depth.bytes {
-    invariant input.name == path.display() and input.end == system.no_limit
-    invariant sound.window == window
-    invariant every contents: List<u8> {
-      if io.holds(path.display(), contents) {
-        input.position() <= contents.size
-          and pcm.encodes(contents[..input.position()], depth, sound.heard)
-      }
+  measure(edit input, Encoding { depth: settings.depth }, settings.rate, settings.window)
+}
+
+// Measures each channel of the rest of the input.
+fn measure(
+  edit input: io.Reader,
+  encoding: Encoding,
+  rate: SampleRate,
+  length: Duration,
+) -> Channels {
+  window = timing.window_of(length, rate) else fail Unusable.too_short
+  var meters = List.filled_by(encoding.channels, _ => Meter(window))
+  while input.fill(encoding.block_size()) >= encoding.block_size() {
+    used = input.buffered().size - input.buffered().size % encoding.block_size()
+    for channel in 0..meters.size {
+      add_samples(edit meters[channel], input.buffered()[..used], encoding, channel)
     }
 
-    used = add_samples(edit sound, input.buffered(), depth)
     input.skip(used)
   }
 
   if not input.buffered().is_empty() { fail Unusable.partial_sample }
-  from_meter(sound, depth, settings.rate) else fail Unusable.too_short
+  meters.map(sound => from_meter(sound, encoding.depth, rate) else fail Unusable.too_short)
 }
 
-// Adds all the whole samples in `bytes`, and returns the number of bytes that they take.
-fn add_samples(edit sound: Meter, bytes: [u8], depth: Depth) -> Int {
-  claim 0 <= result <= bytes.size and sound.window == old sound.window
-  claim (old sound.heard).is_prefix_of(sound.heard)
-  claim pcm.encodes(bytes[..result], depth, sound.heard[old sound.count..])
+// Adds one channel's sample from each block in `bytes`.
+fn add_samples(edit sound: Meter, bytes: [u8], encoding: Encoding, channel: Int) {
+  require 0 <= channel < encoding.channels, bytes.size % encoding.block_size() == 0
+  claim sound.window == old sound.window and (old sound.heard).is_prefix_of(sound.heard)
+  claim pcm.encodes(bytes, encoding, channel, sound.heard[old sound.count..])
 
-  var at = 0
-  while at <= bytes.size - depth.bytes {
-    sound.add(depth.sample_at(bytes, at))
-    at += depth.bytes
+  // Inlining this, or asking about the sign at each sample, slows a chapter by a tenth.
+  hint.no_inline()
+  depth = encoding.depth
+  block_size = encoding.block_size()
+  var at = channel * depth.bytes
+  if encoding.is_unsigned {
+    while at < bytes.size {
+      sound.add(pcm.from_unsigned(bytes[at]))
+      at += block_size
+    }
+  } else {
+    while at <= bytes.size - depth.bytes {
+      sound.add(depth.sample_at(bytes, at))
+      at += block_size
+    }
   }
-
-  at
 }
 
 // Returns none if the samples don't fill a window.

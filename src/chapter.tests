@@ -9,7 +9,8 @@ fn raw(depth: Depth, window: Window) -> Settings {
 
 fn read_bytes(bytes: [u8], depth: Depth, window: Window) -> Chapter {
   Fs.files["chapter"] = bytes
-  read("chapter", raw(depth, window))
+  [only] = read("chapter", raw(depth, window)) else panic("a raw chapter has one channel")
+  only
 }
 
 test "levels are relative to the largest sample" {
@@ -23,7 +24,7 @@ test "levels are relative to the largest sample" {
 test "a chapter keeps its rate, and its window follows it" {
   Fs.files["chapter"] = [9, 1, 1, 1, 9]
   (rate, window) = each((2, 1), (3, 2), (6, 3))
-  chapter = read("chapter", Settings { rate, depth: :bits_8, window: 500ms })
+  chapter = read("chapter", Settings { rate, depth: :bits_8, window: 500ms })[0]
   expect chapter.rate == rate and chapter.noise.ratio.energy == window
 }
 
@@ -38,6 +39,17 @@ test "samples and stretches may straddle the reader's chunks" {
   expect chapter.sample_count == 3000 and chapter.quietest_start == 1360
   expect chapter.noise.ratio.energy == 10 * 257 * 257
   expect chapter.rms.ratio.energy == 10 * 257 * 257 + 2990 * 65_536 * 65_536
+}
+
+test "each channel is measured by itself" {
+  // Mixed together, these would be silent until the last block.
+  Fs.files["chapter"] = [5, 0xfb, 1, 0xff, 7, 0]
+  var input = io.reader("chapter")
+  channels = measure(edit input, Encoding { depth: :bits_8, channels: 2 }, 1000, 1ms)
+  expect channels.map(channel => channel.sample_count) == [3, 3]
+  expect channels.map(channel => channel.rms.ratio.energy) == [75, 26]
+  expect channels.map(channel => channel.peak.ratio.energy) == [49, 25]
+  expect channels.map(channel => channel.quietest_start) == [1, 2]
 }
 
 test "a file that can't be measured is refused" {

@@ -1,6 +1,6 @@
 import cli
 import io
-import ./chapter { Chapter, Settings }
+import ./chapter { Channels, Chapter, Settings }
 import ./gains
 import ./limits { Limits, Threshold }
 import ./pcm { Depth }
@@ -56,16 +56,38 @@ spec fn asks_for(options: Options, settings: Settings) -> Bool {
     and settings.window == options.window
 }
 
-// Says that `book` has the measurements of these files, one for one, if they held still.
-spec fn is_book_of(book: [Chapter], files: [cli.File], settings: Settings) -> Bool {
-  book.size == files.size and every index, measured in book {
-    chapter.is_measured_at(measured, settings.depth, settings.rate, settings.window)
-      and every contents: List<u8> {
-        if io.holds(files[index].path().display(), contents) {
-          chapter.problem_with(contents, settings) is none
-            and pcm.encodes(contents, settings.depth, measured.samples)
-        }
+// What was measured in one file.
+data Recording { name: Text, channels: Channels }
+
+// Returns the name of each channel, for the report.
+fn Recording.names(self) -> List<Text> {
+  claim result.size == @channels.size
+  claim result is [only] and only == @name
+    or result is [left, right]
+      and left.bytes == @name.bytes + " (left)".bytes
+      and right.bytes == @name.bytes + " (right)".bytes
+
+  if @channels.size == 1 { [@name] } else { ["{@name} (left)", "{@name} (right)"] }
+}
+
+// Every channel counts as a chapter of the book.
+fn book_of(recordings: [Recording]) -> List<Chapter> {
+  recordings.flat_map(recording => recording.channels)
+}
+
+fn names_in(recordings: [Recording]) -> List<Text> {
+  recordings.flat_map(recording => recording.names())
+}
+
+// Says that these are the measurements of these files, one for one, if they held still.
+spec fn are_recordings_of(recordings: [Recording], files: [cli.File], settings: Settings) -> Bool {
+  recordings.size == files.size and every index, recording in recordings {
+    recording.name == "{files[index]}" and every contents: List<u8> {
+      if io.holds(files[index].path().display(), contents) {
+        chapter.problem_with(contents, settings) is none
+          and chapter.are_channels_of(recording.channels, contents, settings)
       }
+    }
   }
 }
 
@@ -78,15 +100,14 @@ spec fn are_limits_in(options: Options, limits: Limits) -> Bool {
 
 // Says that `text` is the report on all the files that the options name, under their limits.
 spec fn is_answer(text: [u8], has_gain: Bool, options: Options) -> Bool {
-  names = options.files.map(file => "{file}")
-  any book: List<Chapter> {
+  any recordings: List<Recording> {
     (any settings: Settings {
-      asks_for(options, settings) and is_book_of(book, options.files, settings)
+      asks_for(options, settings) and are_recordings_of(recordings, options.files, settings)
     })
       and any limits: Limits {
         are_limits_in(options, limits)
-          and has_gain == gains.can_pass(book, limits)
-          and promises.is_report(text, names, book, limits)
+          and has_gain == gains.can_pass(book_of(recordings), limits)
+          and promises.is_report(text, names_in(recordings), book_of(recordings), limits)
       }
   }
 }
@@ -149,13 +170,12 @@ fn main() -> u8 {
   }
 
   settings = Settings { rate: options.rate, depth, window: options.window }
-  book = read_book(options.files, settings) else return bad_input
+  recordings = read_book(options.files, settings) else return bad_input
 
-  names = options.files.map(file => "{file}")
   publisher = options.limits()
-  findings = report.of(names, book, publisher)
+  findings = report.of(names_in(recordings), book_of(recordings), publisher)
   prove asks_for(options, settings)
-  prove is_book_of(book, options.files, settings)
+  prove are_recordings_of(recordings, options.files, settings)
   prove are_limits_in(options, publisher)
   io.write_stdout(findings.text) catch e {
     return io.report(output_lost, "levelcheck: the report is incomplete: {e}")
@@ -165,9 +185,9 @@ fn main() -> u8 {
 }
 
 // Measures every file. At the first that can't be measured, it says why and returns none.
-fn read_book(files: [cli.File], settings: Settings) -> List<Chapter>? {
+fn read_book(files: [cli.File], settings: Settings) -> List<Recording>? {
   claim (result is none) == was_file_refused()
-  claim if result is some(book) { is_book_of(book, files, settings) }
+  claim if result is some(recordings) { are_recordings_of(recordings, files, settings) }
 
   // Each file's version is noted before it's read, and confirmed once all the reading is over.
   claim before chapter.read(path, _) {
@@ -178,13 +198,13 @@ fn read_book(files: [cli.File], settings: Settings) -> List<Chapter>? {
     every file in files { version.confirm(file.path(), _) returned _ }
   }
 
-  var book = List<Chapter>(), versions = List<Version>()
+  var recordings = List<Recording>(), versions = List<Version>()
   for index, file in files {
-    invariant is_book_of(book, files[..index], settings)
+    invariant are_recordings_of(recordings, files[..index], settings)
 
     {
       versions.push(version.of(file.path()))
-      book.push(chapter.read(file.path(), settings))
+      recordings.push(Recording { name: "{file}", channels: chapter.read(file.path(), settings) })
     } catch e {
       match e {
         chapter.Unusable(problem) => Log.line("levelcheck: {file}: {problem.message()}")
@@ -211,5 +231,5 @@ fn read_book(files: [cli.File], settings: Settings) -> List<Chapter>? {
     }
   }
 
-  book
+  recordings
 }

@@ -3,6 +3,7 @@ import file_details
 import sim
 import system { FakeDisk, FakeEnv, FakeLog, FakeStdin, FakeStdout }
 import server/scenarios { CommandResult, main_host, run_command, write_file }
+import ./helpers { chapter_of }
 import ./model { Job, Outcome }
 
 const format = "--rate 10 --bits 16"
@@ -51,6 +52,16 @@ test "a quiet book gets the gain in the middle of those that pass" with scenario
         """,
     }
   })
+}
+
+test "a stereo file's channels are named left and then right" {
+  recordings = [
+    Recording { name: "one", channels: [chapter_of([1]), chapter_of([2])] },
+    Recording { name: "two", channels: [chapter_of([3])] },
+  ]
+
+  expect names_in(recordings) == ["one (left)", "one (right)", "two"]
+  expect book_of(recordings).map(measured => measured.rms.ratio.energy) == [1, 4, 9]
 }
 
 test "a book that passes is left alone" with scenarios {

@@ -1,4 +1,4 @@
-// Raw audio: one channel of signed, little-endian integers, with no header.
+// Samples that are stored as little-endian integers.
 
 // A sample of any depth.
 pub type Sample = i32
@@ -30,13 +30,6 @@ pub spec fn signed(bytes: [u8]) -> Int {
   if 2 * unsigned < pow256(bytes.size) { unsigned } else { unsigned - pow256(bytes.size) }
 }
 
-// Says that `bytes` holds exactly these samples.
-pub spec fn encodes(bytes: [u8], depth: Depth, samples: [Sample]) -> Bool {
-  bytes.size == samples.size * depth.bytes and every i in 0..samples.size {
-    samples[i] == signed(bytes[i * depth.bytes..i * depth.bytes + depth.bytes])
-  }
-}
-
 // Returns the sample that starts at the byte `at`.
 pub inline fn Depth.sample_at(self, bytes: [u8], at: Int) -> Sample {
   require 0 <= at <= bytes.size - @bytes
@@ -54,3 +47,35 @@ pub inline fn Depth.sample_at(self, bytes: [u8], at: Int) -> Sample {
 
   Sample(if unsigned <= @largest { unsigned } else { unsigned - 2 * (@largest + 1) })
 }
+
+pub type ChannelCount = Int where 1 <= it <= 2
+
+// Sound is a series of *blocks*, and a block has one sample for each channel, with the left first.
+pub data Encoding { depth: Depth, channels: ChannelCount = 1, is_unsigned: Bool = false }
+  where depth is :bits_8 or not is_unsigned
+
+pub fn Encoding.block_size(self) -> Int {
+  claim result == @channels * @depth.bytes
+
+  @channels * @depth.bytes
+}
+
+// The sample that one channel has in the block that starts at the byte `at`.
+pub spec fn sample_in(bytes: [u8], encoding: Encoding, channel: Int, at: Int) -> Int {
+  require 0 <= channel < encoding.channels, 0 <= at <= bytes.size - encoding.block_size()
+
+  start = at + channel * encoding.depth.bytes
+  if encoding.is_unsigned { return bytes[start] - 128 }
+  signed(bytes[start..start + encoding.depth.bytes])
+}
+
+// Says that `bytes` is whole blocks, in which this channel has exactly these samples.
+pub spec fn encodes(bytes: [u8], encoding: Encoding, channel: Int, samples: [Sample]) -> Bool {
+  0 <= channel < encoding.channels
+    and bytes.size == samples.size * encoding.block_size()
+    and every i in 0..samples.size {
+      samples[i] == sample_in(bytes, encoding, channel, i * encoding.block_size())
+    }
+}
+
+pub fn from_unsigned(byte: u8) -> Sample { Sample(byte) - 128 }

@@ -14,3 +14,7 @@ test "a depth is 8, 16, 24 or 32 bits" {
   expect [8, 16, 24, 32].filter_map(bits => Depth.of_bits(bits)) == Depth.all
   expect Depth.of_bits(each(-8, 0, 12, 20, 64)) is none
 }
+
+test "an unsigned sample has 128 as its zero" {
+  expect [u8(0), 127, 128, 255].map(from_unsigned) == [-128, -1, 0, 127]
+}
