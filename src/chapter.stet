@@ -9,6 +9,7 @@ import ./formats { Format }
 import ./meter { Measurement, Meter, Window }
 import ./pcm { Depth, Encoding, Sample }
 import ./timing { SampleRate }
+import ./wav { Fault }
 
 // What the command line says about how to measure a file.
 pub data Settings { rate: SampleRate, depth: Depth, window: Duration }
@@ -25,10 +26,19 @@ pub data Chapter {
 } where sample_count >= 0 and quietest_start >= 0
 
 // The reasons why a file that could be read can't be measured.
-pub type Unusable = has_header(Format) | partial_sample | too_short
+pub type Unusable =
+  | has_header(Format)
+  | bad_wav(Fault)
+  | other_rate(SampleRate)
+  | other_depth(Depth)
+  | partial_sample
+  | too_short
 
 pub table Unusable.message(self) -> LogLine {
   :has_header(format) => "this is {format.with_article} file, and its header would be measured as sound"
+  :bad_wav(fault)     => "this WAV file is {fault.word}: {fault.detail}"
+  :other_rate(rate)   => "this WAV file's rate is {rate} Hz, which isn't what --rate says"
+  :other_depth(depth) => "this WAV file's samples have {8 * depth.bytes} bits, which isn't what --bits says"
   :partial_sample     => "the file ends partway through a sample. Is --bits right?"
   :too_short          => "the file is shorter than the --window that noise is measured over"
 }
@@ -119,6 +129,9 @@ pub fn read(path: Path, settings: Settings) -> Channels {
       fails io.Error or match problem_with(contents, settings) {
         none => succeeds
         some(:has_header(format)) => fails Unusable.has_header(format)
+        some(:bad_wav(fault)) => fails Unusable.bad_wav(fault)
+        some(:other_rate(rate)) => fails Unusable.other_rate(rate)
+        some(:other_depth(depth)) => fails Unusable.other_depth(depth)
         some(:partial_sample) => fails Unusable.partial_sample
         some(:too_short) => fails Unusable.too_short
       }
@@ -135,11 +148,22 @@ pub fn read(path: Path, settings: Settings) -> Channels {
 
   // The library may respell the file's name, as in ./one, and `io.holds` goes by that name.
   file = io.File.of(file_details.open_regular_file(path).into_handle(), path.display())
-  var input = file.into_reader()
+  var input = file.reader()
   _ = input.fill(formats.longest_signature)
-  if formats.detect(input.buffered()) is some(format) { fail Unusable.has_header(format) }
+  match formats.detect(input.buffered()) {
+    none => measure(edit input, Encoding { depth: settings.depth }, settings.rate, settings.window)
+    some(:wav) => read_wav(file, settings)
+    some(format) => fail Unusable.has_header(format)
+  }
+}
 
-  measure(edit input, Encoding { depth: settings.depth }, settings.rate, settings.window)
+fn read_wav(file: io.File, settings: Settings) -> Channels {
+  layout = wav.read_layout(file) catch Fault(fault) { fail Unusable.bad_wav(fault) }
+  if settings.rate != layout.rate { fail Unusable.other_rate(layout.rate) }
+  if settings.depth != layout.encoding.depth { fail Unusable.other_depth(layout.encoding.depth) }
+
+  var input = file.reader(at: layout.start, max_bytes: layout.size)
+  measure(edit input, layout.encoding, layout.rate, settings.window)
 }
 
 // Measures each channel of the rest of the input.

@@ -1,4 +1,6 @@
+import random
 import system { FakeDisk }
+import ./wav_files { Header, chunk, riff }
 
 with Fs, Disk, FileInfo, FileControl = FakeDisk.new()
 
@@ -56,7 +58,7 @@ test "a file that can't be measured is refused" {
   expect read_bytes([], :bits_16, 1) fails Unusable.too_short
   expect read_bytes([1, 0, 1, 0], :bits_16, 3) fails Unusable.too_short
   expect read_bytes([1, 0, 1], :bits_16, 1) fails Unusable.partial_sample
-  expect read_bytes("RIFF....WAVEfmt ", :bits_16, 1) fails Unusable.has_header(:wav)
+  expect read_bytes("RIFF....WAVEfmt ", :bits_16, 1) fails Unusable.bad_wav(:wrong_length)
   expect read("missing", raw(:bits_16, 1)) fails io.Error { reason: :missing, .. }
 }
 
@@ -74,12 +76,12 @@ test "audio that only resembles a WAV header is measured" {
 }
 
 test "a WAV header is refused even with nothing after it" {
-  expect read_bytes("RIFF....WAVE", each(Depth.all), 1) fails Unusable.has_header(:wav)
+  expect read_bytes("RIFF....WAVE", each(Depth.all), 1) fails Unusable.bad_wav(:wrong_length)
 }
 
 test "the 64-bit and big-endian forms of WAV are refused too" {
   tag = each("RF64", "BW64", "RIFX")
-  expect read_bytes("{tag}....WAVEds64", :bits_16, 1) fails Unusable.has_header(:wav)
+  expect read_bytes("{tag}....WAVEds64", :bits_16, 1) fails Unusable.bad_wav(:not_riff)
   expect read_bytes("{tag}....wave", :bits_16, 1).sample_count == 6
 }
 
@@ -113,7 +115,13 @@ fn begins_with(bytes: [u8], signature: Str) -> Bool {
 fn expect_refused_just_for_a_signature(bytes: [u8]) {
   if signatures.first_where(((signature, _)) => begins_with(bytes, signature))
       is some((_, format)) {
-    expect read_bytes(bytes, :bits_8, 1) fails Unusable.has_header(format)
+    if format is not :wav {
+      expect read_bytes(bytes, :bits_8, 1) fails Unusable.has_header(format)
+    } else if not bytes.starts_with("RIFF") {
+      expect read_bytes(bytes, :bits_8, 1) fails Unusable.bad_wav(:not_riff)
+    } else {
+      expect read_bytes(bytes, :bits_8, 1) fails Unusable.bad_wav(:wrong_length)
+    }
   } else {
     expect read_bytes(bytes, :bits_8, 1).sample_count == bytes.size
   }
@@ -147,4 +155,40 @@ test "a file is measured just if it's whole samples that fill the window" {
       expect read_bytes(bytes, depth, window).sample_count == size / sample_size
     }
   }
+}
+
+// Everything that the report is made from.
+fn Chapter.figures(self) -> (Ratio, Ratio, Ratio, Int, Int, Int) {
+  (@rms.ratio, @peak.ratio, @noise.ratio, @rate, @sample_count, @quietest_start)
+}
+
+test "each channel of a WAV is measured just as its samples are in a raw file" {
+  (depth, channels) = (each(Depth.all), each(1, 2))
+  var rng = random.new(7), sound = List<u8>(), raw_files = List.filled(channels, List<u8>())
+
+  // This takes several reads, which end inside a block at 24 bits. At 8 bits, mono needs a pad
+  // byte.
+  for _ in 0..5001 {
+    for edit raw_file in raw_files {
+      sample = List.filled_by(depth.bytes, _ => u8(rng.below(256)))
+      raw_file.extend(sample)
+      sound.extend(if depth is :bits_8 { [sample[0] +% 128] } else { sample })
+    }
+  }
+
+  header = Header { rate: 1000, bits: 8 * depth.bytes, channels, is_extensible: each(false, true) }
+  tags = chunk("LIST", "~~~~~")
+  Fs.files["wav"] = riff(tags + header.chunk() + tags + chunk("data", sound) + tags)
+  expect read("wav", raw(depth, 10)).map(channel => channel.figures())
+    == raw_files.map(bytes => read_bytes(bytes, depth, 10).figures())
+}
+
+test "only a WAV's recording counts toward filling the window" {
+  header = Header { rate: 1000, channels: 2 }
+  Fs.files["wav"] = riff(header.chunk() + chunk("data", "llrrllrr") + chunk("LIST", "~".repeat(99)))
+  expect read("wav", raw(:bits_16, 2)).map(channel => channel.sample_count) == [2, 2]
+  expect read("wav", raw(:bits_16, 3)) fails Unusable.too_short
+
+  Fs.files["wav"] = riff(header.chunk() + chunk("data", "") + chunk("LIST", "~".repeat(99)))
+  expect read("wav", raw(:bits_16, 1)) fails Unusable.too_short
 }

@@ -5,6 +5,7 @@ import system { FakeDisk, FakeEnv, FakeLog, FakeStdin, FakeStdout }
 import server/scenarios { CommandResult, main_host, run_command, write_file }
 import ./helpers { chapter_of }
 import ./model { Job, Outcome }
+import ./wav_files { Header }
 
 const format = "--rate 10 --bits 16"
 const usual_limits = "--min-rms -23 --max-rms -18 --max-peak -3 --max-noise -60"
@@ -191,7 +192,37 @@ test "a file that can't be measured stops the run, and nothing is reported" with
     expect check("one empty")
       == refusal("empty: the file is shorter than the --window that noise is measured over")
     expect check("one wav")
-      == refusal("wav: this is a WAV file, and its header would be measured as sound")
+      == refusal("wav: this WAV file is incomplete: its length isn't what its header says")
+  })
+}
+
+// Two seconds of 16-bit audio at 8 Hz, with half a second of room noise from the sample `pause_at`.
+fn spoken(speech: Int, noise: Int, pause_at: Int) -> List<u8> {
+  var bytes = List<u8>()
+  for i in 0..16 {
+    bytes.put_le16(u16(if 0 <= i - pause_at < 4 { noise } else { speech }))
+  }
+
+  bytes
+}
+
+fn check_wav(arguments: Str) -> CommandResult { run_command("{usual_limits} {arguments}") }
+
+test "a book may mix raw and WAV, whatever their names" with scenarios {
+  with_tool(() => {
+    write_file("one.wav", spoken(2048, 12, 6))
+    write_file("two.raw", Header {}.file(spoken(2048, 12, 6)))
+    expect check_wav("--rate 8 --bits 16 one.wav two.raw") == CommandResult {
+      stdout: """
+        Chapter    Length  RMS dB  Peak dB  Noise dB  Quietest at  With no gain
+        one.wav  0:02.000  -25.33   -24.08    -68.73     0:00.750  RMS too low
+        two.raw  0:02.000  -25.33   -24.08    -68.73     0:00.750  RMS too low
+
+        Recommended gain: +4.8 dB
+        Every chapter meets every limit at any gain from +2.4 dB to +7.3 dB.
+
+        """,
+    }
   })
 }
 
