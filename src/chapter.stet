@@ -12,7 +12,7 @@ import ./timing { SampleRate }
 import ./wav { Fault }
 
 // What the command line says about how to measure a file.
-pub data Settings { rate: SampleRate, depth: Depth, window: Duration }
+pub data Settings { rate: SampleRate?, depth: Depth?, window: Duration }
 
 // The measurements of one channel, since each counts as a chapter.
 pub data Chapter {
@@ -25,12 +25,20 @@ pub data Chapter {
   samples: ProofOnly<List<Sample>>,
 } where sample_count >= 0 and quietest_start >= 0
 
+// The options that a raw chapter may lack.
+pub table Missing | options: LogLine {
+  rate            | "--rate"
+  bits            | "--bits"
+  both            | "--rate and --bits"
+}
+
 // The reasons why a file that could be read can't be measured.
 pub type Unusable =
   | has_header(Format)
   | bad_wav(Fault)
   | other_rate(SampleRate)
   | other_depth(Depth)
+  | needs(Missing)
   | partial_sample
   | too_short
 
@@ -39,6 +47,7 @@ pub table Unusable.message(self) -> LogLine {
   :bad_wav(fault)     => "this WAV file is {fault.word}: {fault.detail}"
   :other_rate(rate)   => "this WAV file's rate is {rate} Hz, which isn't what --rate says"
   :other_depth(depth) => "this WAV file's samples have {8 * depth.bytes} bits, which isn't what --bits says"
+  :needs(missing)     => "this isn't a WAV file, and raw audio needs {missing.options}"
   :partial_sample     => "the file ends partway through a sample. Is --bits right?"
   :too_short          => "the file is shorter than the --window that noise is measured over"
 }
@@ -83,19 +92,21 @@ spec fn are_channels_in(
 
 // Says that these are the measurements of each channel of a file with these contents.
 pub spec fn are_channels_of(channels: [Chapter], contents: [u8], settings: Settings) -> Bool {
-  are_channels_in(
-    channels,
-    contents,
-    Encoding { depth: settings.depth },
-    settings.rate,
-    settings.window,
-  )
+  settings.rate is some(rate)
+    and settings.depth is some(depth)
+    and are_channels_in(channels, contents, Encoding { depth }, rate, settings.window)
 }
 
 // Why a file with these contents can't be measured, or none if it can.
 pub spec fn problem_with(contents: [u8], settings: Settings) -> Unusable? {
   if formats.format_of(contents) is some(format) { return :has_header(format) }
-  problem_with_sound(contents.size, settings.depth.bytes, settings.rate, settings.window)
+  match (settings.rate, settings.depth) {
+    (some(rate), some(depth)) =>
+      problem_with_sound(contents.size, depth.bytes, rate, settings.window)
+    (none, some(_)) => :needs(:rate)
+    (some(_), none) => :needs(:bits)
+    (none, none) => :needs(:both)
+  }
 }
 
 // The same, for `size` bytes of samples.
@@ -132,6 +143,7 @@ pub fn read(path: Path, settings: Settings) -> Channels {
         some(:bad_wav(fault)) => fails Unusable.bad_wav(fault)
         some(:other_rate(rate)) => fails Unusable.other_rate(rate)
         some(:other_depth(depth)) => fails Unusable.other_depth(depth)
+        some(:needs(missing)) => fails Unusable.needs(missing)
         some(:partial_sample) => fails Unusable.partial_sample
         some(:too_short) => fails Unusable.too_short
       }
@@ -151,16 +163,27 @@ pub fn read(path: Path, settings: Settings) -> Channels {
   var input = file.reader()
   _ = input.fill(formats.longest_signature)
   match formats.detect(input.buffered()) {
-    none => measure(edit input, Encoding { depth: settings.depth }, settings.rate, settings.window)
+    none => read_raw(edit input, settings)
     some(:wav) => read_wav(file, settings)
     some(format) => fail Unusable.has_header(format)
   }
 }
 
+fn read_raw(edit input: io.Reader, settings: Settings) -> Channels {
+  match (settings.rate, settings.depth) {
+    (some(rate), some(depth)) => measure(edit input, Encoding { depth }, rate, settings.window)
+    (none, some(_)) => fail Unusable.needs(:rate)
+    (some(_), none) => fail Unusable.needs(:bits)
+    (none, none) => fail Unusable.needs(:both)
+  }
+}
+
 fn read_wav(file: io.File, settings: Settings) -> Channels {
   layout = wav.read_layout(file) catch Fault(fault) { fail Unusable.bad_wav(fault) }
-  if settings.rate != layout.rate { fail Unusable.other_rate(layout.rate) }
-  if settings.depth != layout.encoding.depth { fail Unusable.other_depth(layout.encoding.depth) }
+  if settings.rate is some(rate) and rate != layout.rate { fail Unusable.other_rate(layout.rate) }
+  if settings.depth is some(depth) and depth != layout.encoding.depth {
+    fail Unusable.other_depth(layout.encoding.depth)
+  }
 
   var input = file.reader(at: layout.start, max_bytes: layout.size)
   measure(edit input, layout.encoding, layout.rate, settings.window)

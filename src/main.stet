@@ -10,11 +10,14 @@ import ./timing { SampleRate }
 import ./version { Version }
 
 // Measures audiobook chapters, and finds one gain that puts them all within the limits.
-// Each file is one channel of raw, signed, little-endian samples.
+// A file is a mono or stereo WAV of 8, 16, 24 or 32-bit integers, or else one channel of raw,
+// signed, little-endian samples. A raw file needs --rate and --bits. A WAV needs neither, but has
+// to agree with any that you give. Each channel of a stereo WAV counts as a chapter. For example:
+//   levelcheck --min-rms -23 --max-rms -18 --max-peak -3 --max-noise -60 one.wav two.wav
 data Options {
   files: Files,
-  rate: SampleRate,          // samples per second
-  bits: Int,                 // bits per sample: 8, 16, 24 or 32
+  rate: SampleRate?,         // samples per second
+  bits: Int?,                // bits per sample: 8, 16, 24 or 32
   min_rms: Threshold,        // the lowest RMS that passes, such as -23
   max_rms: Threshold,        // the highest RMS that passes, such as -18
   max_peak: Threshold,       // the ceiling that peaks must be under, such as -3
@@ -47,12 +50,14 @@ const output_lost: u8 = 3
 fn refuse(message: LogLine) -> u8 { cli.report(cli.invalid(program, message)) }
 
 spec fn has_valid_format(options: Options) -> Bool {
-  options.bits is 8 | 16 | 24 | 32 and timing.is_valid_window(options.window, options.rate)
+  options.bits is none | some(8 | 16 | 24 | 32)
+    and options.window > 0s
+    and if options.rate is some(rate) { timing.is_valid_window(options.window, rate) }
 }
 
 spec fn asks_for(options: Options, settings: Settings) -> Bool {
   settings.rate == options.rate
-    and 8 * settings.depth.bytes == options.bits
+    and settings.depth.map(depth => 8 * depth.bytes) == options.bits
     and settings.window == options.window
 }
 
@@ -164,8 +169,13 @@ fn main() -> u8 {
   }
 
   options = cli.read<Options>(program) catch e { return cli.report(e) }
-  depth = Depth.of_bits(options.bits) else return refuse("--bits must be 8, 16, 24 or 32")
-  if timing.window_of(options.window, options.rate) is none {
+  var depth: Depth? = none
+  if options.bits is some(bits) {
+    depth = Depth.of_bits(bits) else return refuse("--bits must be 8, 16, 24 or 32")
+  }
+
+  // With no --rate, a window is only wrong if it would be at every rate.
+  if timing.window_of(options.window, options.rate else 1) is none {
     return refuse("--window must be longer than zero, and short enough to fit in a file")
   }
 

@@ -5,7 +5,7 @@ import system { FakeDisk, FakeEnv, FakeLog, FakeStdin, FakeStdout }
 import server/scenarios { CommandResult, main_host, run_command, write_file }
 import ./helpers { chapter_of }
 import ./model { Job, Outcome }
-import ./wav_files { Header }
+import ./wav_files { Header, chunk, riff }
 
 const format = "--rate 10 --bits 16"
 const usual_limits = "--min-rms -23 --max-rms -18 --max-peak -3 --max-noise -60"
@@ -223,6 +223,166 @@ test "a book may mix raw and WAV, whatever their names" with scenarios {
 
         """,
     }
+  })
+}
+
+test "a WAV needs no --rate or --bits, and only its data chunk is sound" with scenarios {
+  with_tool(() => {
+    before = chunk("JUNK", "zzz") + Header {}.chunk() + chunk("LIST", "dataz")
+    write_file(
+      "one.wav",
+      riff(before + chunk("data", spoken(2048, 12, 6)) + chunk("id3 ", "~~~~~~")),
+    )
+    expect check_wav(each("", "--rate 8 ", "--bits 16 ") + "one.wav") == CommandResult {
+      stdout: """
+        Chapter    Length  RMS dB  Peak dB  Noise dB  Quietest at  With no gain
+        one.wav  0:02.000  -25.33   -24.08    -68.73     0:00.750  RMS too low
+
+        Recommended gain: +4.8 dB
+        Every chapter meets every limit at any gain from +2.4 dB to +7.3 dB.
+
+        """,
+    }
+  })
+}
+
+// Returns runs of equal samples, from how many there are in each and their value.
+fn runs(bits: Int, counts_and_values: [(Int, Int)]) -> List<u8> {
+  counts_and_values
+    .flat_map(((count, value)) => List.filled(count, value))
+    .flat_map(value => copy u32(value).le_bytes()[..bits / 8])
+}
+
+test "each WAV has its own rate and depth" with scenarios {
+  with_tool(() => {
+    a = chunk("data", runs(8, [(7, 116), (5, 127), (9, 116)]))
+    b = runs(24, [(5, 0xa_0000), (3, 0x1000), (4, 0xa_0000)])
+    c = runs(32, [(3, 0xc00_0000), (2, 0x20_0000), (1, 0x40_0000), (4, 0xc00_0000)])
+    write_file("a.wav", riff(Header { rate: 10, bits: 8 }.chunk() + a[..a.size - 1]))
+    write_file("b.wav", Header { rate: 6, bits: 24 }.file(b))
+    write_file("c.wav", Header { rate: 5, bits: 32 }.file(c))
+
+    limits = "--min-rms -23 --max-rms -18 --max-peak -3 --max-noise -40"
+    expect run_command("{limits} a.wav b.wav c.wav") == CommandResult {
+      stdout: """
+        Chapter    Length  RMS dB  Peak dB  Noise dB  Quietest at  With no gain
+        a.wav    0:02.100  -21.66   -20.49    -42.08     0:00.700  passes
+        b.wav    0:02.000  -23.39   -22.14    -66.23     0:00.833  RMS too low
+        c.wav    0:02.000  -22.11   -20.56    -57.20     0:00.600  passes
+
+        Recommended gain: +1.2 dB
+        Every chapter meets every limit at any gain from +0.4 dB to +2.0 dB.
+
+        """,
+    }
+  })
+}
+
+fn stereo(left: [u8], right: [u8]) -> List<u8> {
+  blocks =
+    List.filled_by(left.size / 2, i => concat([left[2 * i..2 * i + 2], right[2 * i..2 * i + 2]]))
+  Header { channels: 2 }.file(blocks.flat_map(block => block))
+}
+
+test "each channel has its own row and conflicts, and a dead one is silent" with scenarios {
+  with_tool(() => {
+    write_file("one.wav", stereo(spoken(2048, 12, 6), spoken(4096, 100, 12)))
+    write_file("two.wav", stereo(spoken(0, 0, 0), spoken(4096, 12, 2)))
+    expect check_wav("one.wav two.wav") == CommandResult {
+      exit_code: 1,
+      stdout: """
+        Chapter            Length  RMS dB  Peak dB  Noise dB  Quietest at  With no gain
+        one.wav (left)   0:02.000  -25.33   -24.08    -68.73     0:00.750  RMS too low
+        one.wav (right)  0:02.000  -19.31   -18.06    -50.31     0:01.500  noise too high
+        two.wav (left)   0:02.000    -inf     -inf      -inf     0:00.000  RMS too low
+        two.wav (right)  0:02.000  -19.31   -18.06    -68.73     0:00.250  passes
+        A noise floor of -inf is pure silence. It passes, but says nothing of the room's noise.
+
+        No gain in whole tenths of a decibel meets every limit. These conflict:
+
+        Chapter          Limit                   Gain needed
+        two.wav (left)   RMS at least -23.00 dB  none is enough, since the chapter is silent
+        one.wav (left)   RMS at least -23.00 dB  +2.4 dB or higher
+        one.wav (right)  RMS at least -23.00 dB  -3.6 dB or higher
+        two.wav (right)  RMS at least -23.00 dB  -3.6 dB or higher
+        one.wav (right)  noise under -60.00 dB   -9.7 dB or lower
+        one.wav (right)  RMS at most -18.00 dB   +1.3 dB or lower
+        two.wav (right)  RMS at most -18.00 dB   +1.3 dB or lower
+
+        """,
+    }
+  })
+}
+
+test "a bad WAV stops the run, and its message has the word for its fault" with scenarios {
+  speech = spoken(2048, 12, 6)
+  whole = Header {}.file(speech)
+  wrong_length = "incomplete: its length isn't what its header says"
+  (contents, fault) = each(
+    (copy Header {}.file(speech + [0, 0, 0, 0])[..whole.size], wrong_length),
+    (whole + List.filled(16, u8(0)), wrong_length),
+    (riff(whole[12..] + [0]), "incomplete: its chunks don't fill it exactly"),
+    (concat(["RF64", whole[4..]]), "unsupported: it's RF64, BW64 or RIFX, and only RIFF is read"),
+    (
+      Header { format: 3, bits: 32 }.file(runs(32, [(8, 0x3d00_0000)])),
+      "unsupported: its samples aren't plain integers (PCM)",
+    ),
+    (Header { bits: 64 }.file(speech), "unsupported: its samples aren't of 8, 16, 24 or 32 bits"),
+    (Header { channels: 4 }.file(speech), "unsupported: it's neither mono nor stereo"),
+    (riff(""), "damaged: it needs just one fmt chunk and, later, just one data chunk"),
+    (Header { format: 65_534 }.file(speech), "damaged: its fmt chunk is too short"),
+    (Header { rate: 0 }.file(speech), "damaged: its sample rate is zero"),
+    (
+      Header { block_size: 4 }.file(speech),
+      "damaged: its block size isn't one sample for each channel",
+    ),
+    (Header {}.file(speech[1..]), "damaged: its sound ends partway through a block"),
+  )
+
+  with_tool(() => {
+    write_file("one.wav", whole)
+    write_file("two.wav", contents)
+    for files in ["two.wav", "one.wav two.wav", "two.wav missing"] {
+      expect check_wav(files) == refusal("two.wav: this WAV file is {fault}")
+    }
+  })
+}
+
+test "a WAV has to agree with --rate and --bits, and a raw file needs both" with scenarios {
+  with_tool(() => {
+    speech = spoken(2048, 12, 6)
+    write_file("one.wav", Header {}.file(speech))
+    write_file("two.wav", Header { rate: 10 }.file(speech))
+    write_file("raw", speech)
+
+    expect check_wav("--rate 8 one.wav two.wav")
+      == refusal("two.wav: this WAV file's rate is 10 Hz, which isn't what --rate says")
+    expect check_wav("--bits 24 one.wav two.wav")
+      == refusal("one.wav: this WAV file's samples have 16 bits, which isn't what --bits says")
+
+    (given, missing) =
+      each(("", "--rate and --bits"), ("--bits 16", "--rate"), ("--rate 8", "--bits"))
+    expect check_wav("one.wav raw {given}")
+      == refusal("raw: this isn't a WAV file, and raw audio needs {missing}")
+  })
+}
+
+test "with no --rate or --bits, the other refusals are the same" with scenarios {
+  with_tool(() => {
+    write_file("one.wav", Header {}.file(spoken(2048, 12, 6)))
+    write_file("fast.wav", Header { rate: 0xffff_ffff }.file(spoken(2048, 12, 6)))
+    write_file("flac", "fLaC")
+    too_short = "the file is shorter than the --window that noise is measured over"
+
+    expect check_wav("one.wav flac") == other_format("flac", "a FLAC")
+    expect check_wav("one.wav /dev/null") == not_regular("/dev/null")
+    expect check_wav("one.wav missing") == refusal("missing: no such file or folder")
+    expect check_wav("--window 2.001s one.wav") == refusal("one.wav: {too_short}")
+    expect check_wav("--window 1000000h fast.wav") == refusal("fast.wav: {too_short}")
+    expect check_wav("--bits 12 one.wav") == misuse("--bits must be 8, 16, 24 or 32")
+    expect check_wav("--rate 0 one.wav") == misuse("--rate: must be at least 1")
+    expect check_wav("--window 0s one.wav")
+      == misuse("--window must be longer than zero, and short enough to fit in a file")
   })
 }
 
