@@ -4,7 +4,7 @@ import sim
 import system { FakeDisk, FakeEnv, FakeLog, FakeStdin, FakeStdout }
 import server/scenarios { CommandResult, main_host, run_command, write_file }
 import ./helpers { chapter_of }
-import ./model { Job, Outcome }
+import ./model { Job, Outcome, Track }
 import ./wav_files { Header, chunk, riff }
 
 const format = "--rate 10 --bits 16"
@@ -506,12 +506,22 @@ test "a link is taken for what it leads to" with scenarios {
   })
 }
 
+// Returns a file with these samples, in the usual format. A WAV has a chunk after its sound.
+fn stored(samples: [u8], is_wav: Bool) -> List<u8> {
+  if not is_wav { return samples }
+  riff(Header { rate: 10 }.chunk() + chunk("data", samples) + chunk("LIST", "tags"))
+}
+
 // Runs main on two chapters that conflict, though each passes by itself, and that each take several
 // reads. The disk's calls with these numbers fail.
-fn check_with_faults(failing_calls: List<Int> = [], loses_output: Bool = false) -> CommandResult {
+fn check_with_faults(
+  failing_calls: List<Int> = [],
+  loses_output: Bool = false,
+  is_wav: Bool = false,
+) -> CommandResult {
   var disk = FakeDisk.new(), env = FakeEnv.new(), stdout = FakeStdout.new(), log = FakeLog.new()
-  disk.files["soft"] = List.filled(10, u8(0)) + List.filled(20_000, u8(5))
-  disk.files["loud"] = List.filled(10, u8(0)) + List.filled(20_000, u8(50))
+  disk.files["soft"] = stored(List.filled(10, u8(0)) + List.filled(20_000, u8(5)), is_wav)
+  disk.files["loud"] = stored(List.filled(10, u8(0)) + List.filled(20_000, u8(50)), is_wav)
   disk.failing_calls = failing_calls
   env.arguments = "{format} {usual_limits} soft loud".words().map(word => copy word)
   stdout.lost = loses_output
@@ -551,6 +561,25 @@ test "a disk that fails at any point gives no verdict" {
   ]
 }
 
+test "a disk that fails as a WAV is read gives no verdict, and the file isn't blamed" {
+  whole = check_with_faults(is_wav: true)
+  expect whole == check_with_faults()
+
+  var outcomes = List.filled_by(50, call => check_with_faults(failing_calls: [call], is_wav: true))
+  outcomes.dedup()
+  expect outcomes == [
+    refusal("soft: the system reported an error"),
+    whole,
+    refusal("soft: the system reported an error"),
+    refusal("loud: the system reported an error"),
+    whole,
+    refusal("loud: the system reported an error"),
+    refusal("soft: the system reported an error"),
+    refusal("loud: the system reported an error"),
+    whole,
+  ]
+}
+
 // A chapter that passes as it is, and takes several reads.
 fn long_chapter() -> List<u8> { List.filled(10, u8(0)) + List.filled(30_000, u8(12)) }
 
@@ -574,11 +603,11 @@ test "a chapter that's still being exported gets no verdict" with scenarios {
 // What another program may do to a chapter.
 type Change = append | overwrite | shorten | replace | remove | replace_with_pipe
 
-fn Change.apply(self, name: Str) {
-  clicked = concat([click, long_chapter()[2..]])
+fn Change.apply(self, name: Str, is_wav: Bool) {
+  clicked = stored(concat([click, long_chapter()[2..]]), is_wav)
   match self {
     :append => io.open_to_write("./{name}").add(click)
-    :overwrite => io.open_to_write("./{name}").write_at(0, click)
+    :overwrite => io.open_to_write("./{name}").write_at(if is_wav { 44 } else { 0 }, click)
     :shorten => io.open_to_write("./{name}").resize(20_000)
     :replace => io.save("./{name}", clicked)
     :remove => io.remove("./{name}")
@@ -590,13 +619,13 @@ fn Change.apply(self, name: Str) {
 }
 
 test "a verdict is never on a chapter that changed while the book was being read" with scenarios {
-  (name, change) = (each("one", "two"), each(Change.all))
+  (name, change, is_wav) = (each("one", "two"), each(Change.all), each(false, true))
   with_tool(() => {
     var changed_runs = 0
-    for operation in 1..=30 {
+    for operation in 1..=50 {
       for file in ["one", "two"] {
         io.remove("./{file}")  // It may be a pipe by now.
-        write_file(file, long_chapter())
+        write_file(file, stored(long_chapter(), is_wav))
       }
 
       (result, was_changed) = sim.pause_at_file_operation(
@@ -605,12 +634,12 @@ test "a verdict is never on a chapter that changed while the book was being read
         () => check("one two"),
         _ => {
           is_reading = main_host().edit_disk(disk => disk.open_count() > 0)
-          if is_reading { change.apply(name) }
+          if is_reading { change.apply(name, is_wav) }
           is_reading
         },
       )
 
-      if operation == 30 { expect was_changed is none }  // So no operation was left out.
+      if operation == 50 { expect was_changed is none }  // So no operation was left out.
       if was_changed == true {
         changed_runs += 1
         if result.exit_code == 2 {
@@ -682,16 +711,20 @@ fn Take.samples(self, bits: Int) -> List<Int> {
   })
 }
 
-fn run_job(job: Job) -> Outcome {
-  var arguments = "--rate {job.rate} --bits {job.bits} --window {job.window * 1000 / job.rate}ms"
+fn limits_near_usual(nudges: [u8; 4]) -> List<Int> {
+  [
+    -2500 + Int(nudges[0]),
+    -1800 - Int(nudges[1]),
+    -1400 + 4 * Int(nudges[2]),
+    -3800 - 4 * Int(nudges[3]),
+  ]
+}
+
+// Runs the command with the job's limits, on files that have been written.
+fn run_job(job: Job, options_and_files: Str) -> Outcome {
+  var arguments = copy options_and_files
   for index, option in ["--min-rms", "--max-rms", "--max-peak", "--max-noise"] {
     arguments.add(" {option} {(F64(job.limits[index]) / 100.0).to_fixed(2)}")
-  }
-
-  for index, samples in job.chapters {
-    bytes = samples.flat_map(sample => copy u32.wrap(sample).le_bytes()[..job.bits / 8])
-    write_file("take{index}", bytes)
-    arguments.add(" take{index}")
   }
 
   result = run_command(arguments)
@@ -700,25 +733,83 @@ fn run_job(job: Job) -> Outcome {
   Outcome { exit_code: result.exit_code, lines }
 }
 
+fn sample_bytes(sample: Int, bits: Int) -> List<u8> { copy u32.wrap(sample).le_bytes()[..bits / 8] }
+
 test "the whole report agrees with the model" (
   takes: Takes,
   window: SmallWindow,
-  rate: u8,
+  rate_less_one: u8,
   nudges: [u8; 4],
 ) with scenarios {
-  bits = each(8, 16, 24, 32)
-  job = Job {
-    chapters: takes.map(recording => recording.samples(bits)),
+  (bits, rate) = (each(8, 16, 24, 32), 1 + Int(rate_less_one))
+  chapters = List.filled_by(takes.size, i => Track {
+    name: "take{i}",
+    samples: takes[i].samples(bits),
     bits,
-    rate: 1 + Int(rate),
+    rate,
     window,
-    limits: [
-      -2500 + Int(nudges[0]),
-      -1800 - Int(nudges[1]),
-      -1400 + 4 * Int(nudges[2]),
-      -3800 - 4 * Int(nudges[3]),
-    ],
+  })
+
+  job = Job { chapters, limits: limits_near_usual(nudges) }
+
+  with_tool(() => {
+    var arguments = "--rate {rate} --bits {bits} --window {window * 1000 / rate}ms"
+    for track in chapters {
+      write_file(track.name, track.samples.flat_map(sample => sample_bytes(sample, bits)))
+      arguments.add(" {track.name}")
+    }
+
+    expect run_job(job, arguments) == job.outcome()
+  })
+}
+
+// A WAV file. It's mono if it has no right channel.
+data Export {
+  left: Take,
+  right: Take?,
+  depth: Depth,
+  rate: SmallRate,
+  is_extensible: Bool,
+  tags: List<u8>,
+}
+
+type Exports = List<Export> where 1 <= it.size <= 3
+type SmallRate = Int where 1 <= it <= 18  // So the usual window has up to nine samples.
+
+fn Export.tracks(self, name: Str) -> List<Track> {
+  bits = 8 * @depth.bytes
+  left = Track { name, samples: @left.samples(bits), bits, rate: @rate, window: (@rate + 1) / 2 }
+  right = @right else return [left]
+  [
+    Track { ..left, name: "{name} (left)" },
+    Track { ..left, name: "{name} (right)", samples: right.samples(bits) },
+  ]
+}
+
+fn Export.file(self) -> List<u8> {
+  (tracks, bits) = (@tracks(""), 8 * @depth.bytes)
+  var samples = List<u8>()
+  for i in 0..tracks[0].samples.size {
+    for track in tracks {
+      samples.extend(sample_bytes(track.samples[i] + if bits == 8 { 128 } else { 0 }, bits))
+    }
   }
 
-  with_tool(() => { expect run_job(job) == job.outcome() })
+  header = Header { channels: tracks.size, rate: @rate, bits, is_extensible: @is_extensible }
+  tags = chunk("LIST", @tags)
+  riff(tags + header.chunk() + tags + chunk("data", samples) + tags)
+}
+
+test "the report on a book of WAVs agrees with the model" (exports: Exports, nudges: [u8; 4])
+    with scenarios {
+  with_tool(() => {
+    var job = Job { chapters: [], limits: limits_near_usual(nudges) }, files = ""
+    for index, export in exports {
+      write_file("take{index}", export.file())
+      job.chapters.append(export.tracks("take{index}"))
+      files.add(" take{index}")
+    }
+
+    expect run_job(job, files) == job.outcome()
+  })
 }

@@ -8,7 +8,10 @@
 const limit_words: List<Text> = ["RMS at least", "RMS at most", "peak under", "noise under"]
 const violations: List<Text> = ["RMS too low", "RMS too high", "peak too high", "noise too high"]
 
-pub data Job { chapters: List<List<Int>>, bits: Int, rate: Int, window: Int, limits: List<Int> }
+// A raw file, a mono WAV or one channel of a stereo WAV. The window is in samples.
+pub data Track { name: Text, samples: List<Int>, bits: Int, rate: Int, window: Int }
+
+pub data Job { chapters: List<Track>, limits: List<Int> }
 
 // The exit code, and the report's lines with single spaces between their words.
 pub data Outcome { exit_code: Int, lines: List<Text> }
@@ -23,15 +26,15 @@ pub fn Job.outcome(self) -> Outcome {
   var lines: List<Text> = ["Chapter Length RMS dB Peak dB Noise dB Quietest at With no gain"]
   var trials = List<Trial>()
   tried = List.filled_by(2 * widest_gain + 1, i => i - widest_gain)
-  for chapter, samples in @chapters {
-    lines.push("take{chapter} {@row(samples)}")
-    for limit, level in @levels(samples) {
+  for chapter, track in @chapters {
+    lines.push("{track.name} {@row(track)}")
+    for limit, level in track.levels() {
       gains = tried.filter(tenths => @meets(limit, level + 10.0 * F64(tenths)))
       trials.push(Trial { chapter, limit, gains })
     }
   }
 
-  if @chapters.any(samples => @levels(samples)[3] == -F64.infinity()) {
+  if @chapters.any(track => track.levels()[3] == -F64.infinity()) {
     lines.push(
       "A noise floor of -inf is pure silence. It passes, but says nothing of the room's noise."
     )
@@ -51,23 +54,23 @@ fn Trial.has(self, tenths: Int) -> Bool {
 }
 
 // Returns the RMS in hundredths of a decibel, which is minus infinity for silence.
-fn Job.level(self, samples: [Int]) -> F64 {
+fn Track.level(self, samples: [Int]) -> F64 {
   var squares = 0.0
   for sample in samples { squares += F64(sample) * F64(sample) }
   2000.0 * ((squares / F64(samples.size)).sqrt() / F64((1 << (@bits - 1)) - 1)).log10()
 }
 
-fn Job.quietest_start(self, samples: [Int]) -> Int {
-  starts = List.filled_by(samples.size - @window + 1, start => start)
-  starts.min_by(start => samples[start..start + @window].sum(sample => i128(sample) * sample))
+fn Track.quietest_start(self) -> Int {
+  starts = List.filled_by(@samples.size - @window + 1, start => start)
+  starts.min_by(start => @samples[start..start + @window].sum(sample => i128(sample) * sample))
     else panic("a chapter fills the window")
 }
 
 // Returns the level that each limit judges.
-fn Job.levels(self, samples: [Int]) -> List<F64> {
-  peak = samples.max_by(sample => sample.abs()) else panic("a chapter has samples")
-  start = @quietest_start(samples)
-  [@level(samples), @level(samples), @level([peak]), @level(samples[start..start + @window])]
+fn Track.levels(self) -> List<F64> {
+  peak = @samples.max_by(sample => sample.abs()) else panic("a chapter has samples")
+  start = @quietest_start()
+  [@level(@samples), @level(@samples), @level([peak]), @level(@samples[start..start + @window])]
 }
 
 fn Job.meets(self, limit: Int, level: F64) -> Bool {
@@ -78,20 +81,20 @@ fn Job.meets(self, limit: Int, level: F64) -> Bool {
   }
 }
 
-fn Job.row(self, samples: [Int]) -> Text {
-  levels = @levels(samples)
+fn Job.row(self, track: Track) -> Text {
+  levels = track.levels()
   broken = [0, 1, 2, 3].filter(limit => not @meets(limit, levels[limit]))
   [
-    @time(samples.size),
+    track.time(track.samples.size),
     @reading(levels[0], [0, 1]),
     @reading(levels[2], [2]),
     @reading(levels[3], [3]),
-    @time(@quietest_start(samples)),
+    track.time(track.quietest_start()),
     if broken.is_empty() { "passes" } else { broken.map(limit => violations[limit]).join(", ") },
   ].join(" ")
 }
 
-fn Job.time(self, samples: Int) -> Text {
+fn Track.time(self, samples: Int) -> Text {
   ms = samples * 1000 / @rate
   "{ms / 60_000}:{(ms / 1000 % 60).zero_pad(2)}.{(ms % 1000).zero_pad(3)}"
 }
@@ -152,7 +155,7 @@ fn Job.conflict_lines(self, trials: [Trial]) -> List<Text> {
     }
 
     threshold = (F64(@limits[trial.limit]) / 100.0).to_fixed(2)
-    lines.push("take{trial.chapter} {limit_words[trial.limit]} {threshold} dB {need}")
+    lines.push("{@chapters[trial.chapter].name} {limit_words[trial.limit]} {threshold} dB {need}")
   }
 
   lines
