@@ -92,14 +92,32 @@ spec fn are_channels_in(
 
 // Says that these are the measurements of each channel of a file with these contents.
 pub spec fn are_channels_of(channels: [Chapter], contents: [u8], settings: Settings) -> Bool {
-  settings.rate is some(rate)
-    and settings.depth is some(depth)
-    and are_channels_in(channels, contents, Encoding { depth }, rate, settings.window)
+  if formats.format_of(contents) is some(:wav) {
+    are_wav_channels(channels, contents, settings)
+  } else {
+    settings.rate is some(rate)
+      and settings.depth is some(depth)
+      and are_channels_in(channels, contents, Encoding { depth }, rate, settings.window)
+  }
+}
+
+spec fn are_wav_channels(channels: [Chapter], contents: [u8], settings: Settings) -> Bool {
+  wav.layout_of(contents) returns layout
+    and are_channels_in(
+      channels,
+      contents[layout.start..layout.start + layout.size],
+      layout.encoding,
+      layout.rate,
+      settings.window,
+    )
 }
 
 // Why a file with these contents can't be measured, or none if it can.
 pub spec fn problem_with(contents: [u8], settings: Settings) -> Unusable? {
-  if formats.format_of(contents) is some(format) { return :has_header(format) }
+  if formats.format_of(contents) is some(format) {
+    return if format is :wav { problem_with_wav(contents, settings) } else { :has_header(format) }
+  }
+
   match (settings.rate, settings.depth) {
     (some(rate), some(depth)) =>
       problem_with_sound(contents.size, depth.bytes, rate, settings.window)
@@ -107,6 +125,14 @@ pub spec fn problem_with(contents: [u8], settings: Settings) -> Unusable? {
     (some(_), none) => :needs(:bits)
     (none, none) => :needs(:both)
   }
+}
+
+spec fn problem_with_wav(contents: [u8], settings: Settings) -> Unusable? {
+  layout = wav.layout_of(contents) catch fault { return :bad_wav(fault) }
+  if settings.rate is not none and settings.rate != layout.rate { return :other_rate(layout.rate) }
+  depth = layout.encoding.depth
+  if settings.depth is not none and settings.depth != depth { return :other_depth(depth) }
+  problem_with_sound(layout.size, layout.encoding.block_size(), layout.rate, settings.window)
 }
 
 // The same, for `size` bytes of samples.
@@ -139,13 +165,7 @@ pub fn read(path: Path, settings: Settings) -> Channels {
     if io.holds(path.display(), contents) {
       fails io.Error or match problem_with(contents, settings) {
         none => succeeds
-        some(:has_header(format)) => fails Unusable.has_header(format)
-        some(:bad_wav(fault)) => fails Unusable.bad_wav(fault)
-        some(:other_rate(rate)) => fails Unusable.other_rate(rate)
-        some(:other_depth(depth)) => fails Unusable.other_depth(depth)
-        some(:needs(missing)) => fails Unusable.needs(missing)
-        some(:partial_sample) => fails Unusable.partial_sample
-        some(:too_short) => fails Unusable.too_short
+        some(problem) => fails Unusable(problem)
       }
     }
   }
@@ -155,8 +175,12 @@ pub fn read(path: Path, settings: Settings) -> Channels {
     file_details.open_regular_file(path) returned _ and input.name == path.display()
   }
 
+  claim before io.File.read_exact(opened, _, _) {
+    file_details.open_regular_file(path) returned _ and opened.name == path.display()
+  }
+
   // An io.Error is never made up, or hidden.
-  claim (fails io.Error) == (file_details.open_regular_file failed _ or io.Reader.fill failed _)
+  claim (fails io.Error) == (file_details.open_regular_file failed _ or wav.did_read_fail())
 
   // The library may respell the file's name, as in ./one, and `io.holds` goes by that name.
   file = io.File.of(file_details.open_regular_file(path).into_handle(), path.display())
@@ -179,6 +203,16 @@ fn read_raw(edit input: io.Reader, settings: Settings) -> Channels {
 }
 
 fn read_wav(file: io.File, settings: Settings) -> Channels {
+  claim (fails io.Error) == wav.did_read_fail()
+  claim every contents: List<u8> {
+    if io.holds(file.name, contents) and not (fails io.Error) {
+      match problem_with_wav(contents, settings) {
+        none => succeeds and are_wav_channels(result, contents, settings)
+        some(problem) => fails Unusable(problem)
+      }
+    }
+  }
+
   layout = wav.read_layout(file) catch Fault(fault) { fail Unusable.bad_wav(fault) }
   if settings.rate is some(rate) and rate != layout.rate { fail Unusable.other_rate(layout.rate) }
   if settings.depth is some(depth) and depth != layout.encoding.depth {
@@ -196,12 +230,56 @@ fn measure(
   rate: SampleRate,
   length: Duration,
 ) -> Channels {
+  claim every contents: List<u8> {
+    end = min(contents.size, old input.end)
+    if io.holds(old input.name, contents) and old input.position() <= end and not (fails io.Error) {
+      match problem_with_sound(end - old input.position(), encoding.block_size(), rate, length) {
+        none => succeeds
+          and are_channels_in(result, contents[old input.position()..end], encoding, rate, length)
+        some(problem) => fails Unusable(problem)
+      }
+    }
+  }
+
+  claim (fails io.Error) == (io.Reader.fill failed _)
+
+  spec start = input.position()
   window = timing.window_of(length, rate) else fail Unusable.too_short
   var meters = List.filled_by(encoding.channels, _ => Meter(window))
   while input.fill(encoding.block_size()) >= encoding.block_size() {
+    invariant input.name == old input.name and input.end == old input.end
+    invariant (input.position() - start) % encoding.block_size() == 0
+    invariant meters.size == encoding.channels and every sound in meters { sound.window == window }
+    invariant every contents: List<u8> {
+      if io.holds(input.name, contents) and start <= min(contents.size, input.end) {
+        start <= input.position() <= min(contents.size, input.end)
+          and have_heard(meters, contents[start..input.position()], encoding)
+      }
+    }
+
     used = input.buffered().size - input.buffered().size % encoding.block_size()
-    for channel in 0..meters.size {
-      add_samples(edit meters[channel], input.buffered()[..used], encoding, channel)
+    spec earlier = meters
+    add_blocks(edit meters, input.buffered()[..used], encoding)
+    prove every contents: List<u8> {
+      if io.holds(input.name, contents) and start <= min(contents.size, input.end) {
+        input.position() + used <= min(contents.size, input.end)
+          and have_heard(meters, contents[start..input.position() + used], encoding)
+      }
+    } by {
+      prove contents[start..input.position() + used][input.position() - start..]
+        == input.buffered()[..used]
+      prove every channel, sound in meters {
+        pcm.encodes(contents[start..input.position() + used], encoding, channel, sound.heard)
+      } by {
+        pcm.encodes_in_parts(
+          contents[start..input.position() + used],
+          input.position() - start,
+          encoding,
+          channel,
+          sound.heard,
+          earlier[channel].heard.size,
+        )
+      }
     }
 
     input.skip(used)
@@ -209,6 +287,23 @@ fn measure(
 
   if not input.buffered().is_empty() { fail Unusable.partial_sample }
   meters.map(sound => from_meter(sound, encoding.depth, rate) else fail Unusable.too_short)
+}
+
+// Says that each meter has heard just its own channel of `bytes`.
+spec fn have_heard(meters: [Meter], bytes: [u8], encoding: Encoding) -> Bool {
+  every channel, sound in meters { pcm.encodes(bytes, encoding, channel, sound.heard) }
+}
+
+// Gives each channel's samples to its meter.
+fn add_blocks(edit meters: List<Meter>, bytes: [u8], encoding: Encoding) {
+  require meters.size == encoding.channels, bytes.size % encoding.block_size() == 0
+  claim meters.size == old meters.size and every channel, sound in meters {
+    sound.window == (old meters)[channel].window
+      and (old meters)[channel].heard.is_prefix_of(sound.heard)
+      and pcm.encodes(bytes, encoding, channel, sound.heard[(old meters)[channel].heard.size..])
+  }
+
+  for channel in 0..meters.size { add_samples(edit meters[channel], bytes, encoding, channel) }
 }
 
 // Adds one channel's sample from each block in `bytes`.
@@ -224,11 +319,25 @@ fn add_samples(edit sound: Meter, bytes: [u8], encoding: Encoding, channel: Int)
   var at = channel * depth.bytes
   if encoding.is_unsigned {
     while at < bytes.size {
+      invariant sound.window == old sound.window and (old sound.heard).is_prefix_of(sound.heard)
+      invariant at == (sound.count - old sound.count) * block_size + channel * depth.bytes
+      invariant (sound.count - old sound.count) * block_size <= bytes.size
+      invariant every i in 0..sound.count - old sound.count {
+        sound.heard[old sound.count + i] == pcm.sample_in(bytes, encoding, channel, i * block_size)
+      }
+
       sound.add(pcm.from_unsigned(bytes[at]))
       at += block_size
     }
   } else {
     while at <= bytes.size - depth.bytes {
+      invariant sound.window == old sound.window and (old sound.heard).is_prefix_of(sound.heard)
+      invariant at == (sound.count - old sound.count) * block_size + channel * depth.bytes
+      invariant (sound.count - old sound.count) * block_size <= bytes.size
+      invariant every i in 0..sound.count - old sound.count {
+        sound.heard[old sound.count + i] == pcm.sample_in(bytes, encoding, channel, i * block_size)
+      }
+
       sound.add(depth.sample_at(bytes, at))
       at += block_size
     }

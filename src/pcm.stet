@@ -54,11 +54,7 @@ pub type ChannelCount = Int where 1 <= it <= 2
 pub data Encoding { depth: Depth, channels: ChannelCount = 1, is_unsigned: Bool = false }
   where depth is :bits_8 or not is_unsigned
 
-pub fn Encoding.block_size(self) -> Int {
-  claim result == @channels * @depth.bytes
-
-  @channels * @depth.bytes
-}
+pub fn Encoding.block_size(self) -> Int { @channels * @depth.bytes }
 
 // The sample that one channel has in the block that starts at the byte `at`.
 pub spec fn sample_in(bytes: [u8], encoding: Encoding, channel: Int, at: Int) -> Int {
@@ -79,3 +75,30 @@ pub spec fn encodes(bytes: [u8], encoding: Encoding, channel: Int, samples: [Sam
 }
 
 pub fn from_unsigned(byte: u8) -> Sample { Sample(byte) - 128 }
+
+// If `bytes` is cut between two blocks, each part has its own share of the samples.
+pub proof fn encodes_in_parts(
+  bytes: [u8],
+  cut: Int,
+  encoding: Encoding,
+  channel: Int,
+  samples: [Sample],
+  count: Int,
+) {
+  require 0 <= cut <= bytes.size, 0 <= count <= samples.size
+  require encodes(bytes[..cut], encoding, channel, samples[..count])
+  require encodes(bytes[cut..], encoding, channel, samples[count..])
+  claim encodes(bytes, encoding, channel, samples)
+
+  prove every i in 0..samples.size {
+    samples[i] == sample_in(bytes, encoding, channel, i * encoding.block_size())
+  } by {
+    if i < count {
+      prove samples[..count][i]
+        == sample_in(bytes[..cut], encoding, channel, i * encoding.block_size())
+    } else {
+      prove samples[count..][i - count]
+        == sample_in(bytes[cut..], encoding, channel, (i - count) * encoding.block_size())
+    }
+  }
+}
