@@ -2,7 +2,7 @@ import cli
 import io
 import ./chapter { Channels, Chapter, Settings }
 import ./gains
-import ./limits { Limits, Threshold }
+import ./limits { Gain, Limits, Threshold }
 import ./pcm { Depth }
 import ./promises
 import ./report
@@ -62,26 +62,63 @@ spec fn asks_for(options: Options, settings: Settings) -> Bool {
 }
 
 // What was measured in one file.
-data Recording { name: Text, channels: Channels }
+pub data Recording { name: Text, channels: Channels }
 
-// Returns the name of each channel, for the report.
-fn Recording.names(self) -> List<Text> {
-  claim result.size == @channels.size
-  claim result is [only] and only == @name
-    or result is [left, right]
-      and left.bytes == @name.bytes + " (left)".bytes
-      and right.bytes == @name.bytes + " (right)".bytes
-
-  if @channels.size == 1 { [@name] } else { ["{@name} (left)", "{@name} (right)"] }
+// Says that `book` is each channel of each recording, in order, and that `names` has their names.
+pub spec fn lists_channels(book: [Chapter], names: [Text], recordings: [Recording]) -> Bool {
+  book.size == channel_count(recordings)
+    and names.size == book.size
+    and every index, recording in recordings {
+      first = channel_count(recordings[..index])
+      first + recording.channels.size <= book.size
+        and every channel, measured in recording.channels {
+          identical(book[first + channel], measured)
+            and is_name_of(names[first + channel].bytes, recording, channel)
+        }
+    }
 }
 
-// Every channel counts as a chapter of the book.
-fn book_of(recordings: [Recording]) -> List<Chapter> {
-  recordings.flat_map(recording => recording.channels)
+spec fn channel_count(recordings: [Recording]) -> Int {
+  claim result >= 0
+
+  recordings.sum(recording => recording.channels.size)
 }
 
-fn names_in(recordings: [Recording]) -> List<Text> {
-  recordings.flat_map(recording => recording.names())
+spec fn is_name_of(name: [u8], recording: Recording, channel: Int) -> Bool {
+  if recording.channels.size == 1 { return name == recording.name.bytes }
+  name == recording.name.bytes + if channel == 0 { " (left)".bytes } else { " (right)".bytes }
+}
+
+// Returns the book, in which every channel counts as a chapter, and the name of each.
+fn chapters_in(recordings: [Recording]) -> (List<Chapter>, List<Text>) {
+  claim lists_channels(result.0, result.1, recordings)
+
+  var book = List<Chapter>(), names = List<Text>()
+  for index, recording in recordings {
+    invariant lists_channels(book, names, recordings[..index])
+
+    book.extend(recording.channels)
+    if recording.channels.size == 1 {
+      names.push(recording.name)
+    } else {
+      names.push("{recording.name} (left)")
+      names.push("{recording.name} (right)")
+    }
+  }
+
+  (book, names)
+}
+
+// A gain that passes for the book passes in every channel of every file.
+pub proof fn no_channel_is_left_out(
+  book: [Chapter],
+  names: [Text],
+  recordings: [Recording],
+  limits: Limits,
+  gain: Gain,
+) {
+  require lists_channels(book, names, recordings), gains.passes(book, limits, gain)
+  claim every recording in recordings { gains.passes(recording.channels, limits, gain) }
 }
 
 // Says that these are the measurements of these files, one for one, if they held still.
@@ -109,10 +146,14 @@ spec fn is_answer(text: [u8], has_gain: Bool, options: Options) -> Bool {
     (any settings: Settings {
       asks_for(options, settings) and are_recordings_of(recordings, options.files, settings)
     })
-      and any limits: Limits {
-        are_limits_in(options, limits)
-          and has_gain == gains.can_pass(book_of(recordings), limits)
-          and promises.is_report(text, names_in(recordings), book_of(recordings), limits)
+      and any book: List<Chapter> {
+        any names: List<Text> {
+          lists_channels(book, names, recordings) and any limits: Limits {
+            are_limits_in(options, limits)
+              and has_gain == gains.can_pass(book, limits)
+              and promises.is_report(text, names, book, limits)
+          }
+        }
       }
   }
 }
@@ -182,8 +223,9 @@ fn main() -> u8 {
   settings = Settings { rate: options.rate, depth, window: options.window }
   recordings = read_book(options.files, settings) else return bad_input
 
+  (book, names) = chapters_in(recordings)
   publisher = options.limits()
-  findings = report.of(names_in(recordings), book_of(recordings), publisher)
+  findings = report.of(names, book, publisher)
   prove asks_for(options, settings)
   prove are_recordings_of(recordings, options.files, settings)
   prove are_limits_in(options, publisher)

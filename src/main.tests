@@ -61,8 +61,9 @@ test "a stereo file's channels are named left and then right" {
     Recording { name: "two", channels: [chapter_of([3])] },
   ]
 
-  expect names_in(recordings) == ["one (left)", "one (right)", "two"]
-  expect book_of(recordings).map(measured => measured.rms.ratio.energy) == [1, 4, 9]
+  (book, names) = chapters_in(recordings)
+  expect names == ["one (left)", "one (right)", "two"]
+  expect book.map(measured => measured.rms.ratio.energy) == [1, 4, 9]
 }
 
 test "a book that passes is left alone" with scenarios {
