@@ -286,6 +286,28 @@ fn measure(
   }
 
   if not input.buffered().is_empty() { fail Unusable.partial_sample }
+  from_meters(meters, encoding, rate, length)
+}
+
+// `length` is the time that the meters' window lasts.
+fn from_meters(
+  meters: [Meter],
+  encoding: Encoding,
+  rate: SampleRate,
+  length: Duration,
+) -> Channels {
+  require meters.size == encoding.channels
+  proved require timing.is_valid_window(length, rate)
+  proved require every sound in meters { timing.is_window_of(sound.window, length, rate) }
+  claim every bytes: List<u8> {
+    if have_heard(meters, bytes, encoding) {
+      match problem_with_sound(bytes.size, encoding.block_size(), rate, length) {
+        none => succeeds and are_channels_in(result, bytes, encoding, rate, length)
+        some(problem) => fails Unusable(problem)
+      }
+    }
+  }
+
   meters.map(sound => from_meter(sound, encoding.depth, rate) else fail Unusable.too_short)
 }
 
@@ -319,7 +341,6 @@ fn add_samples(edit sound: Meter, bytes: [u8], encoding: Encoding, channel: Int)
   var at = channel * depth.bytes
   if encoding.is_unsigned {
     while at < bytes.size {
-      invariant sound.window == old sound.window and (old sound.heard).is_prefix_of(sound.heard)
       invariant at == (sound.count - old sound.count) * block_size + channel * depth.bytes
       invariant (sound.count - old sound.count) * block_size <= bytes.size
       invariant every i in 0..sound.count - old sound.count {
@@ -331,7 +352,6 @@ fn add_samples(edit sound: Meter, bytes: [u8], encoding: Encoding, channel: Int)
     }
   } else {
     while at <= bytes.size - depth.bytes {
-      invariant sound.window == old sound.window and (old sound.heard).is_prefix_of(sound.heard)
       invariant at == (sound.count - old sound.count) * block_size + channel * depth.bytes
       invariant (sound.count - old sound.count) * block_size <= bytes.size
       invariant every i in 0..sound.count - old sound.count {

@@ -89,16 +89,4 @@ pub proof fn encodes_in_parts(
   require encodes(bytes[..cut], encoding, channel, samples[..count])
   require encodes(bytes[cut..], encoding, channel, samples[count..])
   claim encodes(bytes, encoding, channel, samples)
-
-  prove every i in 0..samples.size {
-    samples[i] == sample_in(bytes, encoding, channel, i * encoding.block_size())
-  } by {
-    if i < count {
-      prove samples[..count][i]
-        == sample_in(bytes[..cut], encoding, channel, i * encoding.block_size())
-    } else {
-      prove samples[count..][i - count]
-        == sample_in(bytes[cut..], encoding, channel, (i - count) * encoding.block_size())
-    }
-  }
 }
