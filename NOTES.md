@@ -24,7 +24,8 @@
 12. Each channel of a WAV counts as a chapter, and gets exactly the levels, times and verdict that its
     samples would get as a raw chapter at the header's rate and depth. Channels are never mixed. No
     header, metadata or pad byte is measured, and no sample is missed.
-13. A WAV that's cut short, or longer than its header says, never gets a verdict.
+13. A WAV that's cut short, or longer than its header says, never gets a verdict. A file is only a
+    WAV if it has the whole 12-byte signature.
 14. If I give `--rate` or `--bits`, every WAV agrees with it or is refused. A raw chapter needs both.
 
 ## Other rules

@@ -4,23 +4,26 @@ Measures the loudness, peak and noise floor of audiobook chapters, and then find
 that meets a publisher's limits, or shows why none can.
 
 ## Running it
-`stet build` writes the program to tmp/main. A chapter is a file of raw audio: one channel of signed,
-little-endian samples of 8, 16, 24 or 32 bits, with no header. This makes two, and checks them:
+`stet build` writes the program to tmp/main. A chapter is a WAV file, in mono or stereo, or a file of
+raw audio. This makes two WAVs, and checks them:
 
 ```sh
 python3 -c '
-import struct
-for name, loudness in [("one.raw", 1500), ("two.raw", 2000)]:
-    speech, pause = struct.pack("<2h", loudness, -loudness), struct.pack("<2h", 12, -12)
-    open(name, "wb").write(speech * 100000 + pause * 20000 + speech * 100000)'
+import struct, wave
+for name, channels in [("one.wav", [1500]), ("two.wav", [2000, 1800])]:
+    speech = struct.pack(f"<{len(channels)}h", *channels)
+    pause = struct.pack("<h", 12) * len(channels)
+    with wave.open(name, "wb") as file:
+        file.setparams((len(channels), 2, 44100, 0, "NONE", ""))
+        file.writeframes(speech * 200000 + pause * 40000 + speech * 200000)'
 
-tmp/main --rate 44100 --bits 16 --min-rms -23 --max-rms -18 --max-peak -3 --max-noise -60 \
-  one.raw two.raw
+tmp/main --min-rms -23 --max-rms -18 --max-peak -3 --max-noise -60 one.wav two.wav
 ```
 ```text
-Chapter    Length  RMS dB  Peak dB  Noise dB  Quietest at  With no gain
-one.raw  0:09.977  -27.20   -26.79    -68.73     0:04.535  RMS too low
-two.raw  0:09.977  -24.70   -24.29    -68.73     0:04.535  RMS too low
+Chapter            Length  RMS dB  Peak dB  Noise dB  Quietest at  With no gain
+one.wav          0:09.977  -27.20   -26.79    -68.73     0:04.535  RMS too low
+two.wav (left)   0:09.977  -24.70   -24.29    -68.73     0:04.535  RMS too low
+two.wav (right)  0:09.977  -25.62   -25.20    -68.73     0:04.535  RMS too low
 
 Recommended gain: +5.5 dB
 Every chapter meets every limit at any gain from +4.3 dB to +6.7 dB.
@@ -31,10 +34,11 @@ With `--max-noise -66`, no gain works, and the report ends like this:
 ```text
 No gain in whole tenths of a decibel meets every limit. These conflict:
 
-Chapter  Limit                   Gain needed
-one.raw  RMS at least -23.00 dB  +4.3 dB or higher
-one.raw  noise under -66.00 dB   +2.7 dB or lower
-two.raw  noise under -66.00 dB   +2.7 dB or lower
+Chapter          Limit                   Gain needed
+one.wav          RMS at least -23.00 dB  +4.3 dB or higher
+one.wav          noise under -66.00 dB   +2.7 dB or lower
+two.wav (left)   noise under -66.00 dB   +2.7 dB or lower
+two.wav (right)  noise under -66.00 dB   +2.7 dB or lower
 ```
 
 Each "or higher" line conflicts with at least one "or lower" line, and the reverse.
@@ -51,15 +55,45 @@ Each "or higher" line conflicts with at least one "or lower" line, and the rever
 - The exit code is 0 if a gain passes, 1 if none does, 2 for a bad option or file, and 3 if the report
   couldn't be written.
 
-An hour of audio takes about a second, and only one window of it is in memory at a time.
+An hour of audio takes about a second for each channel, and only one window of each is in memory at a
+time.
+
+### WAV files
+A file that begins `RIFF`, any 4 bytes, then `WAVE` is read as a WAV, whatever its name.
+
+- It has to hold integer samples of 8, 16, 24 or 32 bits, in one or two channels: format 1, or the
+  extensible format with the PCM subformat. At 8 bits they're unsigned, with 128 as zero.
+- Its rate and depth come from its header, so chapters may differ. The depth is the stored size of a
+  sample, whatever the valid bits are. If you give `--rate` or `--bits`, every WAV has to agree.
+- Only the `data` chunk is measured. Tags and other chunks are skipped.
+- Each channel of a stereo file counts as a chapter, so a dead one is reported as silent. They're never
+  mixed. There's still one gain for the whole book.
+
+A WAV that can't be measured is refused with one of these words, or for being shorter than the window.
+
+| Word | When |
+|-|-|
+| `incomplete` | The size after `RIFF` isn't the file's length less 8, or the chunks don't fill the file exactly. Copy or export it again. |
+| `unsupported` | It has another encoding (such as floating point), depth or number of channels, or it's RF64, BW64 or RIFX. |
+| `damaged` | There isn't just one `fmt ` chunk and, later, just one `data` chunk. Or `fmt ` is too short, the rate is zero, the block size isn't one sample for each channel, or the sound ends partway through a block. |
+| `--rate` or `--bits` | It disagrees with that option. |
+
+### Raw files
+A raw chapter is one channel of signed, little-endian samples of 8, 16, 24 or 32 bits, with no header.
+It needs both `--rate` and `--bits`. A book may mix raw and WAV chapters:
+
+```sh
+tmp/main --rate 44100 --bits 16 --min-rms -23 --max-rms -18 --max-peak -3 --max-noise -60 \
+  one.wav two.wav three.raw
+```
 
 ### Other formats
-A file that begins with one of these signatures is refused, and the message names its format. The
-match is exact, the first that matches counts, and the file's name plays no part.
+Any other file that begins with one of these signatures is refused, and the message names its format.
+The match is exact, the first that matches counts, and the file's name plays no part.
 
 | Format | The file begins with |
 |-|-|
-| WAV | `RIFF`, `RF64`, `BW64` or `RIFX`, any 4 bytes, then `WAVE` |
+| WAV, in an unsupported form | `RF64`, `BW64` or `RIFX`, any 4 bytes, then `WAVE` |
 | AIFF | `FORM`, any 4 bytes, then `AIFF` or `AIFC` |
 | Wave64 | `riff`, any 20 bytes, then `wave` |
 | MP3 | `ID3`, then a byte of value 2, 3 or 4 |
@@ -68,17 +102,20 @@ match is exact, the first that matches counts, and the file's name plays no part
 | CAF | `caff` |
 | MP4 | any 4 bytes, then `ftyp` |
 
-Anything else is measured as raw. **An MP3 with no tag, and raw audio that's stereo, unsigned or
-big-endian, can't be recognized, and give false levels.**
+Anything else is taken to be raw, even a WAV that's cut off inside its first 12 bytes. **An MP3 with
+no tag, and raw audio that's stereo, unsigned or big-endian, can't be recognized, and give false
+levels.**
 
 ## What's proved
 These hold for every book, and for the text that the command prints. Where they speak of a file's
 contents, they suppose that it doesn't change while it's read.
 
-- The report is on all the files that you named, in order, at the depth, window and limits that you
-  gave. The window is the fewest samples that last as long as `--window`.
-- The RMS, peak and noise floor are those of all the samples in the file. No stretch of the window's
-  length is quieter, wherever it starts.
+- The report is on every channel of all the files that you named, in order, under the limits that you
+  gave. Below, each channel counts as a chapter. A WAV is measured at its header's rate and depth, and
+  a raw file at yours. The window is the fewest samples that last as long as `--window` at that rate.
+- A chapter's samples are all those of a raw file, or all those of one channel in a WAV's `data` chunk,
+  and nothing else. Either way, the RMS, peak and noise floor are those of just these samples. No
+  stretch of the window's length is quieter, wherever it starts.
 - If any gain passes, one is recommended, and the printed range is exactly the gains that pass for
   every chapter, judged by the true levels with no rounding. The recommended gain is in that range: no
   change if that passes, and otherwise the middle. So it can't clip a peak or pass a silent chapter.
@@ -87,16 +124,21 @@ contents, they suppose that it doesn't change while it's read.
 - A level in the table is within 0.01 dB of the true one, and on the same side of its limits. A row
   has its own chapter's name and times, and names just the limits that the chapter breaks.
 - A chapter is only measured if it was opened as a regular file.
-- A regular file that can be read is refused if it has one of the signatures above, ends partway through
-  a sample or is shorter than the window, and for the first of those reasons. Otherwise it's only
-  refused by the check for changes, which every file gets once they've all been read. A file that's
-  refused or can't be read stops the run with no report.
+- A WAV that can be read is refused if it has a fault in the table above or is shorter than the window,
+  and for a fault that it has. So if a good WAV is cut short after its signature, or is added to, it's
+  refused.
+- Any other regular file that can be read is refused if it has one of the signatures above, lacks
+  `--rate` or `--bits`, ends partway through a sample or is shorter than the window, and for the first
+  of those reasons.
+- Otherwise a file is only refused by the check for changes, which every file gets once they've all been
+  read. A file that's refused or can't be read stops the run with no report.
 - Once the command line is parsed, the exit code is 0 or 1 only if the whole report was written, and
   then it agrees with the verdict. It's 3 if the write failed. It's 2 just for such a file, a wrong
-  `--bits`, or a window that's empty or longer than any file.
+  `--bits`, or a window that's empty or, at the `--rate` that you gave, longer than any file.
 - It changes no file.
 
-The claims on `main` tie these together, and src/promises.stet says what the report's text has to be.
+The claims on `main` tie these together. src/promises.stet says what the report's text has to be, and
+`layout_of` in src/wav.stet says what a good WAV is.
 
 ### Where the proofs stop
 - They start from the options as Stet's library parses them, and from the bytes that it reads. They
@@ -111,13 +153,13 @@ The claims on `main` tie these together, and src/promises.stet says what the rep
 - Parsing the command line, its defaults, and the exit code when it's rejected.
 - That the check for changes refuses a file that has changed, and passes one that hasn't.
 - That pipes, devices and sockets are refused at once and left unread, and that links are followed.
-- The messages on standard error, with the formats' names, and that the first bad file is the one
-  reported.
+- The messages on standard error, with the formats' names and the word for each fault of a WAV, and
+  that the first bad file is the one reported.
 - That `excess` agrees with the logarithm, that a printed level is the *nearest* fair hundredth, and
   that of equally quiet stretches the first is reported.
 - The tables' headings and layout, and the spelling of numbers and file names.
 
-Generated books are run through the whole command at each depth, and compared with the plain model in
-src/model.tests. The scripts in test/ run the built program on an hour of audio, on a ten-minute
-window, on a chapter that changes during the run, on real pipes, devices and sockets, and on tones that
-are checked again once the gain is applied.
+Generated books, both raw and WAV, are run through the whole command at each depth, and compared with
+the plain model in src/model.tests. The scripts in test/ run the built program on an hour of audio, on
+a ten-minute window, on WAVs that Python wrote, on a WAV of 4 GB, on a chapter that changes during the
+run, on real pipes, devices and sockets, and on tones that are checked again once the gain is applied.
