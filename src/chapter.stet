@@ -1,7 +1,6 @@
 // Reads a chapter's file, and works out its three levels.
 
 import file_details
-import hint
 import io
 import system
 import ./decibels { Level, Ratio }
@@ -334,33 +333,40 @@ fn add_samples(edit sound: Meter, bytes: [u8], encoding: Encoding, channel: Int)
   claim sound.window == old sound.window and (old sound.heard).is_prefix_of(sound.heard)
   claim pcm.encodes(bytes, encoding, channel, sound.heard[old sound.count..])
 
-  // Inlining this, or asking about the sign at each sample, slows a chapter by a tenth.
-  hint.no_inline()
-  depth = encoding.depth
+  // Each arm gets its own copy of the loop. A single loop that chose at each sample was slower.
+  match encoding.depth {
+    :bits_8 if encoding.is_unsigned => add_each(edit sound, bytes, encoding, channel, :bits_8, true)
+    :bits_8 => add_each(edit sound, bytes, encoding, channel, :bits_8, false)
+    :bits_16 => add_each(edit sound, bytes, encoding, channel, :bits_16, false)
+    :bits_24 => add_each(edit sound, bytes, encoding, channel, :bits_24, false)
+    :bits_32 => add_each(edit sound, bytes, encoding, channel, :bits_32, false)
+  }
+}
+
+inline fn add_each(
+  edit sound: Meter,
+  bytes: [u8],
+  encoding: Encoding,
+  channel: Int,
+  depth: Depth,
+  is_unsigned: Bool,
+) {
+  require 0 <= channel < encoding.channels, bytes.size % encoding.block_size() == 0
+  proved require depth == encoding.depth and is_unsigned == encoding.is_unsigned
+  claim sound.window == old sound.window and (old sound.heard).is_prefix_of(sound.heard)
+  claim pcm.encodes(bytes, encoding, channel, sound.heard[old sound.count..])
+
   block_size = encoding.block_size()
   var at = channel * depth.bytes
-  if encoding.is_unsigned {
-    while at < bytes.size {
-      invariant at == (sound.count - old sound.count) * block_size + channel * depth.bytes
-      invariant (sound.count - old sound.count) * block_size <= bytes.size
-      invariant every i in 0..sound.count - old sound.count {
-        sound.heard[old sound.count + i] == pcm.sample_in(bytes, encoding, channel, i * block_size)
-      }
-
-      sound.add(pcm.from_unsigned(bytes[at]))
-      at += block_size
+  while at <= bytes.size - depth.bytes {
+    invariant at == (sound.count - old sound.count) * block_size + channel * depth.bytes
+    invariant (sound.count - old sound.count) * block_size <= bytes.size
+    invariant every i in 0..sound.count - old sound.count {
+      sound.heard[old sound.count + i] == pcm.sample_in(bytes, encoding, channel, i * block_size)
     }
-  } else {
-    while at <= bytes.size - depth.bytes {
-      invariant at == (sound.count - old sound.count) * block_size + channel * depth.bytes
-      invariant (sound.count - old sound.count) * block_size <= bytes.size
-      invariant every i in 0..sound.count - old sound.count {
-        sound.heard[old sound.count + i] == pcm.sample_in(bytes, encoding, channel, i * block_size)
-      }
 
-      sound.add(depth.sample_at(bytes, at))
-      at += block_size
-    }
+    sound.add(if is_unsigned { pcm.from_unsigned(bytes[at]) } else { depth.sample_at(bytes, at) })
+    at += block_size
   }
 }
 
