@@ -75,6 +75,14 @@ spec fn is_measured_at(chapter: Chapter, depth: Depth, rate: SampleRate, length:
   }
 }
 
+// Says that each channel's levels are those of the samples that were read, even if the file
+// changed.
+pub spec fn are_measured(channels: [Chapter], length: Duration) -> Bool {
+  every measured in channels {
+    any depth: Depth { is_measured_at(measured, depth, measured.rate, length) }
+  }
+}
+
 // Says that these are the measurements of each channel of the sound in `bytes`, in order.
 spec fn are_channels_in(
   channels: [Chapter],
@@ -153,6 +161,7 @@ pub type Channels = List<Chapter> where 1 <= it.size <= 2
 
 pub fn read(path: Path, settings: Settings) -> Channels {
   claim never uses files except [files.read]
+  claim if succeeds { are_measured(result, settings.window) }
   claim every contents: List<u8> {
     if succeeds and io.holds(path.display(), contents) {
       are_channels_of(result, contents, settings)
@@ -203,6 +212,7 @@ fn read_raw(edit input: io.Reader, settings: Settings) -> Channels {
 
 fn read_wav(file: io.File, settings: Settings) -> Channels {
   claim (fails io.Error) == wav.did_read_fail()
+  claim if succeeds { are_measured(result, settings.window) }
   claim every contents: List<u8> {
     if io.holds(file.name, contents) and not (fails io.Error) {
       match problem_with_wav(contents, settings) {
@@ -241,6 +251,7 @@ fn measure(
   }
 
   claim (fails io.Error) == (io.Reader.fill failed _)
+  claim if succeeds { are_measured(result, length) }
 
   spec start = input.position()
   window = timing.window_of(length, rate) else fail Unusable.too_short
@@ -298,6 +309,7 @@ fn from_meters(
   require meters.size == encoding.channels
   proved require timing.is_valid_window(length, rate)
   proved require every sound in meters { timing.is_window_of(sound.window, length, rate) }
+  claim if succeeds { are_measured(result, length) }
   claim every bytes: List<u8> {
     if have_heard(meters, bytes, encoding) {
       match problem_with_sound(bytes.size, encoding.block_size(), rate, length) {

@@ -122,12 +122,14 @@ pub proof fn no_channel_is_left_out(
 // Says that these are the measurements of these files, one for one, if they held still.
 spec fn are_recordings_of(recordings: [Recording], files: [cli.File], settings: Settings) -> Bool {
   recordings.size == files.size and every index, recording in recordings {
-    recording.name == "{files[index]}" and every contents: List<u8> {
-      if io.holds(files[index].path().display(), contents) {
-        chapter.problem_with(contents, settings) is none
-          and chapter.are_channels_of(recording.channels, contents, settings)
+    recording.name == "{files[index]}"
+      and chapter.are_measured(recording.channels, settings.window)
+      and every contents: List<u8> {
+        if io.holds(files[index].path().display(), contents) {
+          chapter.problem_with(contents, settings) is none
+            and chapter.are_channels_of(recording.channels, contents, settings)
+        }
       }
-    }
   }
 }
 
@@ -248,6 +250,7 @@ fn read_book(files: [cli.File], settings: Settings) -> List<Recording>? {
 
   var recordings = List<Recording>(), versions = List<Version>()
   for index, file in files {
+    invariant not was_file_refused()  // The first refusal ends the loop.
     invariant are_recordings_of(recordings, files[..index], settings)
 
     {
@@ -268,6 +271,8 @@ fn read_book(files: [cli.File], settings: Settings) -> List<Recording>? {
 
   // This comes last, since one chapter may change while a later one is being read.
   for index, file in files {
+    invariant not was_file_refused()  // It ends this one too.
+
     version.confirm(file.path(), versions[index]) catch e {
       match e {
         version.Changed(_) =>

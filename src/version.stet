@@ -12,6 +12,7 @@ pub fn of(path: Path) -> Version { io.stat(path) }
 // Fails unless the file is still at the version that it had earlier.
 pub fn confirm(path: Path, earlier: Version) {
   claim succeeds == (of(path) returned earlier)
+  claim if succeeds { of never failed }
 
   if of(path) != earlier { fail Changed {} }
 }
