@@ -1,17 +1,21 @@
 # Notes
 
 ## Open questions
-- Should a format 1 WAV that says 12 or 20 bits, and stores them in 2 or 3 bytes, be measured at 16
-  or 24? The depth is "the stored size of a sample", but another depth is unsupported "whatever its
-  block size". It's refused as unsupported. An extensible file with 20 valid bits in 24 is measured.
+- Should `--skip-padding` leave the padding out of the RMS too? The ticket says to "skip the padding",
+  but only gives a rule for the noise floor, and its cases pass either way. The RMS still counts the
+  padding, by rule 5. The file is delivered with it, so a gain that was judged without it could leave
+  the RMS too low, and break rule 1.
 
 ## Rules that must always hold
 1. If I apply the recommended gain exactly, every channel of every chapter meets every limit.
    Rounding a level or a gain hides no violation, however small.
 2. I'm never told that no gain works when one does.
 3. When no gain works, I'm told every chapter and limit that's part of a conflict, and no others.
-4. The noise floor is the quietest stretch of the length I chose, at whatever sample it starts.
-5. RMS and peak count every sample in the channel, each once.
+4. The noise floor is the quietest stretch of the length I chose, at whatever sample it starts. With
+   `--skip-padding`, that stretch has no padding in it, and no other between the padding is quieter. A
+   channel's padding is the run of zero samples at its start and the run at its end, however short or
+   long. A channel of nothing but zeros has none.
+5. RMS and peak count every sample in the channel, each once, even with `--skip-padding`.
 6. A file that can't be measured, or that changes while the book is being read, stops the run. I never
    get a verdict on part of my book. So a pipe, a device or a socket is refused, without being read or
    waited for, since nothing tells a dead writer from a finished one.
@@ -27,18 +31,23 @@
 13. A WAV that's cut short, or longer than its header says, never gets a verdict. A file is only a
     WAV if it has the whole 12-byte signature.
 14. If I give `--rate` or `--bits`, every WAV agrees with it or is refused. A raw chapter needs both.
+15. With `--skip-padding`, a file is refused if less than a window lies between any channel's padding.
+    `Length` and `Quietest at` still go by the whole file, and memory doesn't grow with the padding.
 
 ## Other rules
 - Pure silence has the level `-inf`. It's under every ceiling, so a window of digital silence passes
   as a noise floor, and the report points that out. A wholly silent chapter can never reach the RMS
   range, and is listed as a conflict by itself.
 - A regular file that isn't a WAV is refused if it has a signature, lacks `--rate` or `--bits`, ends
-  partway through a sample, or is shorter than the window, and the first of those is the reason given.
-  Any other that can be read is measured. The run stops at the first refusal.
+  partway through a sample, is shorter than the window, or has too little between its padding (rule 15),
+  and the first of those is the reason given. Any other that can be read is measured. The run stops at
+  the first refusal.
 - A WAV with several faults is refused for the first of these: it's RF64, BW64 or RIFX; it's
   incomplete; its `fmt ` or `data` chunk is missing, repeated or out of order; `fmt ` is too short; its
   encoding, depth or channels are unsupported; it's damaged in another way; it disagrees with `--rate`,
-  and then `--bits`; it's shorter than the window.
+  and then `--bits`; it's shorter than the window; it has too little between a channel's padding.
+- A format 1 WAV that says 12 or 20 bits is unsupported, even if it stores them in 2 or 3 bytes. An
+  extensible one with 20 valid bits in 24 is measured.
 - `fmt ` needs 16 bytes, or 40 in the extensible format, where all 16 bytes of the subformat have to be
   PCM's. The rest of it is ignored, and so are the size that it gives for its extension and the value
   of a pad byte.
