@@ -65,7 +65,9 @@ pub spec fn is_measured(chapter: Chapter, depth: Depth, window: Int) -> Bool {
       peak >= 0 and meter.is_peak(peak, samples) and is_rms(chapter.peak, peak * peak, 1, depth)
     })
     and is_rms(chapter.noise, chapter.noise.ratio.energy, window, depth)
-    and meter.is_quietest(chapter.quietest_start, chapter.noise.ratio.energy, samples, window)
+    and meter.is_quietest(
+      chapter.quietest_start, chapter.noise.ratio.energy, samples, window, false,
+    )
 }
 
 // Says that the chapter was measured at this rate, over the fewest samples that last for `length`.
@@ -255,7 +257,7 @@ fn measure(
 
   spec start = input.position()
   window = timing.window_of(length, rate) else fail Unusable.too_short
-  var meters = List.filled_by(encoding.channels, _ => Meter(window))
+  var meters = List.filled_by(encoding.channels, _ => Meter(window, skips_padding: false))
   while input.fill(encoding.block_size()) >= encoding.block_size() {
     invariant input.name == old input.name and input.end == old input.end
     invariant (input.position() - start) % encoding.block_size() == 0

@@ -23,31 +23,82 @@ pub spec fn is_peak(peak: Int, samples: [Sample]) -> Bool {
     and (peak == 0 or any sample in samples { sample == peak or sample == -peak })
 }
 
-// Says that the stretch at `start` has this energy, and that none of its length has less.
-pub spec fn is_quietest(start: Int, energy: Int, samples: [Sample], window: Int) -> Bool {
-  window >= 1
-    and 0 <= start <= samples.size - window
-    and energy == energy_of(samples[start..start + window])
-    and every other in 0..=samples.size - window {
-      energy <= energy_of(samples[other..other + window])
-    }
+// Noise is measured over the samples from `noise_start` up to `noise_end`. *Padding* is the zeros
+// before the first sample that isn't zero and after the last, so pure silence has none.
+pub spec fn noise_start(samples: [Sample], skips_padding: Bool) -> Int {
+  if skips_padding and samples.find_where(sample => sample != 0) is some(first) { first } else { 0 }
 }
 
-pub spec fn measures(measurement: Measurement, samples: [Sample], window: Int) -> Bool {
+pub spec fn noise_end(samples: [Sample], skips_padding: Bool) -> Int {
+  if skips_padding and samples.find_last_where(sample => sample != 0) is some(last) {
+    last + 1
+  } else {
+    samples.size
+  }
+}
+
+// The number of samples that noise is measured over.
+pub spec fn noise_length(samples: [Sample], skips_padding: Bool) -> Int {
+  noise_end(samples, skips_padding) - noise_start(samples, skips_padding)
+}
+
+// Says that the stretch at `start` has this energy and lies in `from..to`, and that none of its
+// length there has less.
+spec fn is_quietest_in(
+  from: Int,
+  to: Int,
+  start: Int,
+  energy: Int,
+  samples: [Sample],
+  window: Int,
+) -> Bool {
+  window >= 1
+    and 0 <= from <= start <= to - window
+    and to <= samples.size
+    and energy == energy_of(samples[start..start + window])
+    and every other in from..=to - window { energy <= energy_of(samples[other..other + window]) }
+}
+
+// The same, among the samples that noise is measured over.
+pub spec fn is_quietest(
+  start: Int,
+  energy: Int,
+  samples: [Sample],
+  window: Int,
+  skips_padding: Bool,
+) -> Bool {
+  from = noise_start(samples, skips_padding)
+  is_quietest_in(from, noise_end(samples, skips_padding), start, energy, samples, window)
+}
+
+pub spec fn measures(
+  measurement: Measurement,
+  samples: [Sample],
+  window: Int,
+  skips_padding: Bool,
+) -> Bool {
   measurement.count == samples.size
     and measurement.energy == energy_of(samples)
     and is_peak(measurement.peak, samples)
-    and is_quietest(measurement.quietest.start, measurement.quietest.energy, samples, window)
+    and is_quietest(
+      measurement.quietest.start, measurement.quietest.energy, samples, window, skips_padding,
+    )
 }
 
 pub type Meter {
   pub readonly window: Window,
+  pub readonly skips_padding: Bool,
   pub readonly count: Int = 0,
   energy: i128 = 0,
   peak: Int = 0,
   recent: Deque<Sample> = Deque(),
   recent_energy: i128 = 0,
-  quietest: Stretch? = none,
+  skipped: Int = 0,           // The zeros at the start, if padding is skipped.
+  quietest: Stretch? = none,  // The quietest stretch that starts after those.
+
+  // What `quietest` was at the latest sample that isn't zero, since any zeros after that may turn
+  // out to be padding.
+  quietest_unpadded: Stretch? = none,
   pub readonly heard: ProofOnly<List<Sample>> = proof_only([]),
 }
   claim @count == @heard.size and @energy == energy_of(@heard)
@@ -55,19 +106,28 @@ pub type Meter {
   claim @recent.size == min(@count, @window)
   claim every i in 0..@recent.size { @recent[i] == @heard[@count - @recent.size + i] }
   claim @recent_energy == energy_of(@heard[@count - @recent.size..])
-  claim (@quietest is none) == (@count < @window)
+  claim @skipped
+    == if @skips_padding and @peak == 0 { @count } else { noise_start(@heard, @skips_padding) }
+  claim (@quietest is none) == (@count - @skipped < @window)
   claim if @quietest is some(stretch) {
-    is_quietest(stretch.start, stretch.energy, @heard, @window)
+    is_quietest_in(@skipped, @count, stretch.start, stretch.energy, @heard, @window)
+  }
+  claim if @skips_padding and @peak > 0 {
+    match @quietest_unpadded {
+      none => noise_length(@heard, true) < @window
+      some(stretch) => is_quietest(stretch.start, stretch.energy, @heard, @window, true)
+    }
   }
 
-pub fn Meter.new(window: Window) -> Meter {
-  claim result.window == window and result.heard == []
+pub fn Meter.new(window: Window, skips_padding: Bool) -> Meter {
+  claim result.window == window and result.skips_padding == skips_padding and result.heard == []
 
-  Meter { window }
+  Meter { window, skips_padding }
 }
 
 pub inline fn Meter.add(edit self, sample: Sample) {
   claim @heard == old @heard + [sample] and @window == old @window
+  claim @skips_padding == old @skips_padding
 
   @heard = proof_only(@heard + [sample])
   @count += 1
@@ -81,19 +141,32 @@ pub inline fn Meter.add(edit self, sample: Sample) {
 
   @recent.push_back(sample)
   @recent_energy += square(sample)
-  if @count < @window { return }
+  if @skips_padding and @peak == 0 { @skipped = @count }
+  if @count - @skipped < @window { return }
 
   // Of equally quiet stretches, the first is kept.
-  if @quietest is some(stretch) and stretch.energy <= @recent_energy { return }
-  @quietest = Stretch { start: @count - @window, energy: @recent_energy }
+  if not (@quietest is some(stretch) and stretch.energy <= @recent_energy) {
+    @quietest = Stretch { start: @count - @window, energy: @recent_energy }
+  }
+
+  if @skips_padding and sample != 0 { @quietest_unpadded = @quietest }
 }
 
-// Returns none if the samples so far don't fill a window.
+// Returns none if the samples so far, less any padding that's skipped, don't fill a window.
 pub fn Meter.measurement(self) -> Measurement? {
-  claim (result is none) == (@heard.size < @window)
-  claim if result is some(measurement) { measures(measurement, @heard, @window) }
+  claim (result is none) == (noise_length(@heard, @skips_padding) < @window)
+  claim if result is some(measurement) { measures(measurement, @heard, @window, @skips_padding) }
 
-  Measurement { count: @count, energy: @energy, peak: @peak, quietest: try @quietest }
+  if @count < @window { return none }
+  quietest = if @peak == 0 {
+    Stretch { start: 0, energy: 0 }  // Pure silence has no padding.
+  } else if @skips_padding {
+    try @quietest_unpadded
+  } else {
+    try @quietest
+  }
+
+  Measurement { count: @count, energy: @energy, peak: @peak, quietest }
 }
 
 fn square(sample: Sample) -> Int { Int(sample) * sample }

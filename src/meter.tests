@@ -1,5 +1,5 @@
-fn measure(samples: [Sample], window: Window) -> Measurement? {
-  var meter = Meter(window)
+fn measure(samples: [Sample], window: Window, skips_padding: Bool = false) -> Measurement? {
+  var meter = Meter(window, skips_padding)
   for sample in samples { meter.add(sample) }
   meter.measurement()
 }
@@ -44,4 +44,44 @@ test "agrees with adding up every stretch afresh" (samples: List<Sample>, window
   })
 
   expect measure(samples, window) == expected
+}
+
+fn unpadded(samples: [Sample], window: Window) -> Stretch? {
+  measure(samples, window, skips_padding: true)?.quietest
+}
+
+test "with the padding skipped, a stretch may start or end right next to it" {
+  expect unpadded([0, 0, 0, 1, 2, 9, 9, 0], 2) == Stretch { start: 3, energy: 5 }
+  expect unpadded([0, 9, 9, 2, -1, 0, 0, 0], 2) == Stretch { start: 3, energy: 5 }
+  expect unpadded([0, 1, 0, 9, 0, 1, 0], 2) == Stretch { start: 1, energy: 1 }
+}
+
+test "zeros between sounds aren't padding, and nor is pure silence" {
+  expect unpadded([0, 0, 5, 0, 0, 0, 5, 0, 0], 2) == Stretch { start: 3, energy: 0 }
+  expect unpadded([0, 0, 0], 2) == Stretch { start: 0, energy: 0 }
+  expect unpadded([0], 2) is none
+}
+
+test "the samples between the padding have to fill a window" {
+  expect unpadded([0, 0, 3, 0, 4, 0, 0], 3) == Stretch { start: 2, energy: 25 }
+  expect unpadded([0, 0, 3, 0, 4, 0, 0], 4) is none
+}
+
+test "padding still counts toward everything but the quietest stretch" {
+  expect measure([0, 0, 3, -4, 0], 2, skips_padding: true)
+    == Measurement { count: 5, energy: 25, peak: 4, quietest: Stretch { start: 2, energy: 25 } }
+}
+
+test "skipping the padding finds the stretch that trimming it by hand does" {
+  (size, window) = (each(0..=7), each(1..=4))
+
+  // This tries every list of this size that's made of 0, 1 and 2.
+  for digits in 0..3.pow(size) {
+    samples = List.filled_by(size, at => Sample(digits / 3.pow(at) % 3))
+    first = samples.find_where(sample => sample != 0) else 0
+    last = samples.find_last_where(sample => sample != 0) else (size - 1)
+    trimmed = measure(samples[first..last + 1], window)?.quietest
+    expect unpadded(samples, window)
+      == trimmed.map(stretch => Stretch { ..stretch, start: first + stretch.start })
+  }
 }
