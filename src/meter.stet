@@ -93,12 +93,12 @@ pub type Meter {
   peak: Int = 0,
   recent: Deque<Sample> = Deque(),
   recent_energy: i128 = 0,
-  skipped: Int = 0,           // The zeros at the start, if padding is skipped.
-  quietest: Stretch? = none,  // The quietest stretch that starts after those.
+  quietest: Stretch? = none,  // If padding is skipped, this never starts in it, but may end in it.
 
-  // What `quietest` was at the latest sample that isn't zero, since any zeros after that may turn
-  // out to be padding.
-  quietest_unpadded: Stretch? = none,
+  // These two are for when padding is skipped. `quietest` ends in padding for as long as the energy
+  // is what it was before that stretch's last sample, and until then `fallback` takes its place.
+  energy_before_end: i128 = 0,
+  fallback: Stretch? = none,
   pub readonly heard: ProofOnly<List<Sample>> = proof_only([]),
 }
   claim @count == @heard.size and @energy == energy_of(@heard)
@@ -106,17 +106,21 @@ pub type Meter {
   claim @recent.size == min(@count, @window)
   claim every i in 0..@recent.size { @recent[i] == @heard[@count - @recent.size + i] }
   claim @recent_energy == energy_of(@heard[@count - @recent.size..])
-  claim @skipped
-    == if @skips_padding and @peak == 0 { @count } else { noise_start(@heard, @skips_padding) }
-  claim (@quietest is none) == (@count - @skipped < @window)
+  claim (@quietest is none)
+    == (@count - noise_start(@heard, @skips_padding) < @window or (@skips_padding and @peak == 0))
   claim if @quietest is some(stretch) {
-    is_quietest_in(@skipped, @count, stretch.start, stretch.energy, @heard, @window)
+    from = noise_start(@heard, @skips_padding)
+    is_quietest_in(from, @count, stretch.start, stretch.energy, @heard, @window)
   }
-  claim if @skips_padding and @peak > 0 {
-    match @quietest_unpadded {
-      none => noise_length(@heard, true) < @window
-      some(stretch) => is_quietest(stretch.start, stretch.energy, @heard, @window, true)
-    }
+  claim if @quietest is none { @fallback is none }
+  claim if @skips_padding and @quietest is some(stretch) {
+    @energy_before_end == energy_of(@heard[..stretch.start + @window - 1])
+      and if stretch.start + @window > noise_end(@heard, true) {
+        match @fallback {
+          none => noise_length(@heard, true) < @window
+          some(other) => is_quietest(other.start, other.energy, @heard, @window, true)
+        }
+      }
   }
 
 pub fn Meter.new(window: Window, skips_padding: Bool) -> Meter {
@@ -141,15 +145,20 @@ pub inline fn Meter.add(edit self, sample: Sample) {
 
   @recent.push_back(sample)
   @recent_energy += square(sample)
-  if @skips_padding and @peak == 0 { @skipped = @count }
-  if @count - @skipped < @window { return }
+  if @count < @window { return }
 
   // Of equally quiet stretches, the first is kept.
-  if not (@quietest is some(stretch) and stretch.energy <= @recent_energy) {
-    @quietest = Stretch { start: @count - @window, energy: @recent_energy }
+  if @quietest is some(stretch) and stretch.energy <= @recent_energy { return }
+
+  // Few samples get this far, so looking for padding only here costs next to nothing.
+  if @skips_padding {
+    starts_in_padding = @energy == @recent_energy and @recent[0] == 0
+    if starts_in_padding { return }
+    if @energy > @energy_before_end { @fallback = @quietest }
+    @energy_before_end = @energy - square(sample)
   }
 
-  if @skips_padding and sample != 0 { @quietest_unpadded = @quietest }
+  @quietest = Stretch { start: @count - @window, energy: @recent_energy }
 }
 
 // Returns none if the samples so far, less any padding that's skipped, don't fill a window.
@@ -160,8 +169,8 @@ pub fn Meter.measurement(self) -> Measurement? {
   if @count < @window { return none }
   quietest = if @peak == 0 {
     Stretch { start: 0, energy: 0 }  // Pure silence has no padding.
-  } else if @skips_padding {
-    try @quietest_unpadded
+  } else if @skips_padding and @energy == @energy_before_end {
+    try @fallback
   } else {
     try @quietest
   }
