@@ -11,7 +11,12 @@ import ./timing { SampleRate }
 import ./wav { Fault }
 
 // What the command line says about how to measure a file.
-pub data Settings { rate: SampleRate?, depth: Depth?, window: Duration }
+pub data Settings {
+  rate: SampleRate?,
+  depth: Depth?,
+  window: Duration,
+  skips_padding: Bool = false,
+}
 
 // The measurements of one channel, since each counts as a chapter.
 pub data Chapter {
@@ -40,6 +45,7 @@ pub type Unusable =
   | needs(Missing)
   | partial_sample
   | too_short
+  | too_padded
 
 pub table Unusable.message(self) -> LogLine {
   :has_header(format) => "this is {format.with_article} file, and its header would be measured as sound"
@@ -49,6 +55,7 @@ pub table Unusable.message(self) -> LogLine {
   :needs(missing)     => "this isn't a WAV file, and raw audio needs {missing.options}"
   :partial_sample     => "the file ends partway through a sample. Is --bits right?"
   :too_short          => "the file is shorter than the --window that noise is measured over"
+  :too_padded         => "the sound between a channel's padding is shorter than the --window that noise is measured over"
 }
 
 // Says that `level` is the RMS of `count` samples whose squares add up to `energy`.
@@ -57,7 +64,7 @@ pub spec fn is_rms(level: Level, energy: Int, count: Int, depth: Depth) -> Bool 
 }
 
 // Says that the chapter's levels are those of its samples.
-pub spec fn is_measured(chapter: Chapter, depth: Depth, window: Int) -> Bool {
+pub spec fn is_measured(chapter: Chapter, depth: Depth, window: Int, skips_padding: Bool) -> Bool {
   samples = chapter.samples
   chapter.sample_count == samples.size
     and is_rms(chapter.rms, meter.energy_of(samples), samples.size, depth)
@@ -66,22 +73,28 @@ pub spec fn is_measured(chapter: Chapter, depth: Depth, window: Int) -> Bool {
     })
     and is_rms(chapter.noise, chapter.noise.ratio.energy, window, depth)
     and meter.is_quietest(
-      chapter.quietest_start, chapter.noise.ratio.energy, samples, window, false,
+      chapter.quietest_start, chapter.noise.ratio.energy, samples, window, skips_padding,
     )
 }
 
-// Says that the chapter was measured at this rate, over the fewest samples that last for `length`.
-spec fn is_measured_at(chapter: Chapter, depth: Depth, rate: SampleRate, length: Duration) -> Bool {
+// Says that the chapter was measured at this rate, over the fewest samples that fill the window.
+spec fn is_measured_at(
+  chapter: Chapter,
+  depth: Depth,
+  rate: SampleRate,
+  settings: Settings,
+) -> Bool {
   chapter.rate == rate and any window: Window {
-    timing.is_window_of(window, length, rate) and is_measured(chapter, depth, window)
+    timing.is_window_of(window, settings.window, rate)
+      and is_measured(chapter, depth, window, settings.skips_padding)
   }
 }
 
 // Says that each channel's levels are those of the samples that were read, even if the file
 // changed.
-pub spec fn are_measured(channels: [Chapter], length: Duration) -> Bool {
+pub spec fn are_measured(channels: [Chapter], settings: Settings) -> Bool {
   every measured in channels {
-    any depth: Depth { is_measured_at(measured, depth, measured.rate, length) }
+    any depth: Depth { is_measured_at(measured, depth, measured.rate, settings) }
   }
 }
 
@@ -91,10 +104,10 @@ spec fn are_channels_in(
   bytes: [u8],
   encoding: Encoding,
   rate: SampleRate,
-  window: Duration,
+  settings: Settings,
 ) -> Bool {
   channels.size == encoding.channels and every channel, measured in channels {
-    is_measured_at(measured, encoding.depth, rate, window)
+    is_measured_at(measured, encoding.depth, rate, settings)
       and pcm.encodes(bytes, encoding, channel, measured.samples)
   }
 }
@@ -106,7 +119,7 @@ pub spec fn are_channels_of(channels: [Chapter], contents: [u8], settings: Setti
   } else {
     settings.rate is some(rate)
       and settings.depth is some(depth)
-      and are_channels_in(channels, contents, Encoding { depth }, rate, settings.window)
+      and are_channels_in(channels, contents, Encoding { depth }, rate, settings)
   }
 }
 
@@ -117,7 +130,7 @@ spec fn are_wav_channels(channels: [Chapter], contents: [u8], settings: Settings
       contents[layout.start..layout.start + layout.size],
       layout.encoding,
       layout.rate,
-      settings.window,
+      settings,
     )
 }
 
@@ -128,8 +141,7 @@ pub spec fn problem_with(contents: [u8], settings: Settings) -> Unusable? {
   }
 
   match (settings.rate, settings.depth) {
-    (some(rate), some(depth)) =>
-      problem_with_sound(contents.size, depth.bytes, rate, settings.window)
+    (some(rate), some(depth)) => problem_with_sound(contents, Encoding { depth }, rate, settings)
     (none, some(_)) => :needs(:rate)
     (some(_), none) => :needs(:bits)
     (none, none) => :needs(:both)
@@ -141,29 +153,48 @@ spec fn problem_with_wav(contents: [u8], settings: Settings) -> Unusable? {
   if settings.rate is not none and settings.rate != layout.rate { return :other_rate(layout.rate) }
   depth = layout.encoding.depth
   if settings.depth is not none and settings.depth != depth { return :other_depth(depth) }
-  problem_with_sound(layout.size, layout.encoding.block_size(), layout.rate, settings.window)
+  sound = contents[layout.start..layout.start + layout.size]
+  problem_with_sound(sound, layout.encoding, layout.rate, settings)
 }
 
-// The same, for `size` bytes of samples.
+// The same, for just the bytes of its samples.
 spec fn problem_with_sound(
-  size: Int,
-  block_size: Int,
+  bytes: [u8],
+  encoding: Encoding,
   rate: SampleRate,
-  window: Duration,
+  settings: Settings,
 ) -> Unusable? {
-  require block_size >= 1
+  block_size = encoding.block_size()
+  if not timing.is_valid_window(settings.window, rate) { return :too_short }
+  if bytes.size % block_size != 0 { return :partial_sample }
+  if is_shorter(bytes.size / block_size, rate, settings.window) { return :too_short }
+  if settings.skips_padding and is_too_padded(bytes, encoding, rate, settings.window) {
+    return :too_padded
+  }
 
-  if not timing.is_valid_window(window, rate) { return :too_short }
-  if size % block_size != 0 { return :partial_sample }
-  if size / block_size * 1_000_000 < window.micros() * rate { return :too_short }
   none
+}
+
+// Says that this many samples last for less than `length`.
+spec fn is_shorter(count: Int, rate: SampleRate, length: Duration) -> Bool {
+  count * 1_000_000 < length.micros() * rate
+}
+
+// Says that what lies between some channel's padding lasts for less than `length`.
+spec fn is_too_padded(bytes: [u8], encoding: Encoding, rate: SampleRate, length: Duration) -> Bool {
+  any channel in 0..encoding.channels {
+    any samples: List<Sample> {
+      pcm.encodes(bytes, encoding, channel, samples)
+        and is_shorter(meter.noise_length(samples, true), rate, length)
+    }
+  }
 }
 
 pub type Channels = List<Chapter> where 1 <= it.size <= 2
 
 pub fn read(path: Path, settings: Settings) -> Channels {
   claim never uses files except [files.read]
-  claim if succeeds { are_measured(result, settings.window) }
+  claim if succeeds { are_measured(result, settings) }
   claim every contents: List<u8> {
     if succeeds and io.holds(path.display(), contents) {
       are_channels_of(result, contents, settings)
@@ -205,7 +236,7 @@ pub fn read(path: Path, settings: Settings) -> Channels {
 
 fn read_raw(edit input: io.Reader, settings: Settings) -> Channels {
   match (settings.rate, settings.depth) {
-    (some(rate), some(depth)) => measure(edit input, Encoding { depth }, rate, settings.window)
+    (some(rate), some(depth)) => measure(edit input, Encoding { depth }, rate, settings)
     (none, some(_)) => fail Unusable.needs(:rate)
     (some(_), none) => fail Unusable.needs(:bits)
     (none, none) => fail Unusable.needs(:both)
@@ -214,7 +245,7 @@ fn read_raw(edit input: io.Reader, settings: Settings) -> Channels {
 
 fn read_wav(file: io.File, settings: Settings) -> Channels {
   claim (fails io.Error) == wav.did_read_fail()
-  claim if succeeds { are_measured(result, settings.window) }
+  claim if succeeds { are_measured(result, settings) }
   claim every contents: List<u8> {
     if io.holds(file.name, contents) and not (fails io.Error) {
       match problem_with_wav(contents, settings) {
@@ -231,7 +262,7 @@ fn read_wav(file: io.File, settings: Settings) -> Channels {
   }
 
   var input = file.reader(at: layout.start, max_bytes: layout.size)
-  measure(edit input, layout.encoding, layout.rate, settings.window)
+  measure(edit input, layout.encoding, layout.rate, settings)
 }
 
 // Measures each channel of the rest of the input.
@@ -239,29 +270,32 @@ fn measure(
   edit input: io.Reader,
   encoding: Encoding,
   rate: SampleRate,
-  length: Duration,
+  settings: Settings,
 ) -> Channels {
   claim every contents: List<u8> {
     end = min(contents.size, old input.end)
     if io.holds(old input.name, contents) and old input.position() <= end and not (fails io.Error) {
-      match problem_with_sound(end - old input.position(), encoding.block_size(), rate, length) {
+      match problem_with_sound(contents[old input.position()..end], encoding, rate, settings) {
         none => succeeds
-          and are_channels_in(result, contents[old input.position()..end], encoding, rate, length)
+          and are_channels_in(result, contents[old input.position()..end], encoding, rate, settings)
         some(problem) => fails Unusable(problem)
       }
     }
   }
 
   claim (fails io.Error) == (io.Reader.fill failed _)
-  claim if succeeds { are_measured(result, length) }
+  claim if succeeds { are_measured(result, settings) }
 
   spec start = input.position()
-  window = timing.window_of(length, rate) else fail Unusable.too_short
-  var meters = List.filled_by(encoding.channels, _ => Meter(window, skips_padding: false))
+  window = timing.window_of(settings.window, rate) else fail Unusable.too_short
+  var meters = List.filled_by(encoding.channels, _ => Meter(window, settings.skips_padding))
   while input.fill(encoding.block_size()) >= encoding.block_size() {
     invariant input.name == old input.name and input.end == old input.end
     invariant (input.position() - start) % encoding.block_size() == 0
-    invariant meters.size == encoding.channels and every sound in meters { sound.window == window }
+    invariant meters.size == encoding.channels and every sound in meters {
+      sound.window == window and sound.skips_padding == settings.skips_padding
+    }
+
     invariant every contents: List<u8> {
       if io.holds(input.name, contents) and start <= min(contents.size, input.end) {
         start <= input.position() <= min(contents.size, input.end)
@@ -298,30 +332,34 @@ fn measure(
   }
 
   if not input.buffered().is_empty() { fail Unusable.partial_sample }
-  from_meters(meters, encoding, rate, length)
+  from_meters(meters, encoding, rate, settings)
 }
 
-// `length` is the time that the meters' window lasts.
 fn from_meters(
   meters: [Meter],
   encoding: Encoding,
   rate: SampleRate,
-  length: Duration,
+  settings: Settings,
 ) -> Channels {
   require meters.size == encoding.channels
-  proved require timing.is_valid_window(length, rate)
-  proved require every sound in meters { timing.is_window_of(sound.window, length, rate) }
-  claim if succeeds { are_measured(result, length) }
+  proved require timing.is_valid_window(settings.window, rate)
+  proved require every sound in meters {
+    timing.is_window_of(sound.window, settings.window, rate)
+      and sound.skips_padding == settings.skips_padding
+  }
+
+  claim if succeeds { are_measured(result, settings) }
   claim every bytes: List<u8> {
     if have_heard(meters, bytes, encoding) {
-      match problem_with_sound(bytes.size, encoding.block_size(), rate, length) {
-        none => succeeds and are_channels_in(result, bytes, encoding, rate, length)
+      match problem_with_sound(bytes, encoding, rate, settings) {
+        none => succeeds and are_channels_in(result, bytes, encoding, rate, settings)
         some(problem) => fails Unusable(problem)
       }
     }
   }
 
-  meters.map(sound => from_meter(sound, encoding.depth, rate) else fail Unusable.too_short)
+  if meters.any(sound => sound.count < sound.window) { fail Unusable.too_short }
+  meters.map(sound => from_meter(sound, encoding.depth, rate) else fail Unusable.too_padded)
 }
 
 // Says that each meter has heard just its own channel of `bytes`.
@@ -334,6 +372,7 @@ fn add_blocks(edit meters: List<Meter>, bytes: [u8], encoding: Encoding) {
   require meters.size == encoding.channels, bytes.size % encoding.block_size() == 0
   claim meters.size == old meters.size and every channel, sound in meters {
     sound.window == (old meters)[channel].window
+      and sound.skips_padding == (old meters)[channel].skips_padding
       and (old meters)[channel].heard.is_prefix_of(sound.heard)
       and pcm.encodes(bytes, encoding, channel, sound.heard[(old meters)[channel].heard.size..])
   }
@@ -344,7 +383,8 @@ fn add_blocks(edit meters: List<Meter>, bytes: [u8], encoding: Encoding) {
 // Adds one channel's sample from each block in `bytes`.
 fn add_samples(edit sound: Meter, bytes: [u8], encoding: Encoding, channel: Int) {
   require 0 <= channel < encoding.channels, bytes.size % encoding.block_size() == 0
-  claim sound.window == old sound.window and (old sound.heard).is_prefix_of(sound.heard)
+  claim sound.window == old sound.window and sound.skips_padding == old sound.skips_padding
+  claim (old sound.heard).is_prefix_of(sound.heard)
   claim pcm.encodes(bytes, encoding, channel, sound.heard[old sound.count..])
 
   // Each arm gets its own copy of the loop. A single loop that chose at each sample was slower.
@@ -367,7 +407,8 @@ inline fn add_each(
 ) {
   require 0 <= channel < encoding.channels, bytes.size % encoding.block_size() == 0
   proved require depth == encoding.depth and is_unsigned == encoding.is_unsigned
-  claim sound.window == old sound.window and (old sound.heard).is_prefix_of(sound.heard)
+  claim sound.window == old sound.window and sound.skips_padding == old sound.skips_padding
+  claim (old sound.heard).is_prefix_of(sound.heard)
   claim pcm.encodes(bytes, encoding, channel, sound.heard[old sound.count..])
 
   block_size = encoding.block_size()
@@ -384,13 +425,13 @@ inline fn add_each(
   }
 }
 
-// Returns none if the samples don't fill a window.
+// Returns none if the samples, less any padding that's skipped, don't fill a window.
 pub fn from_meter(sound: Meter, depth: Depth, rate: SampleRate) -> Chapter? {
-  claim (result is none) == (sound.count < sound.window)
+  claim (result is none) == (meter.noise_length(sound.heard, sound.skips_padding) < sound.window)
   claim if result is some(chapter) {
     chapter.samples == sound.heard
       and chapter.rate == rate
-      and is_measured(chapter, depth, sound.window)
+      and is_measured(chapter, depth, sound.window, sound.skips_padding)
   }
 
   Measurement { count, energy, peak, quietest } = try sound.measurement()

@@ -47,7 +47,7 @@ test "each channel is measured by itself" {
   // Mixed together, these would be silent until the last block.
   Fs.files["chapter"] = [5, 0xfb, 1, 0xff, 7, 0]
   var input = io.reader("chapter")
-  channels = measure(edit input, Encoding { depth: :bits_8, channels: 2 }, 1000, 1ms)
+  channels = measure(edit input, Encoding { depth: :bits_8, channels: 2 }, 1000, raw(:bits_8, 1))
   expect channels.map(channel => channel.sample_count) == [3, 3]
   expect channels.map(channel => channel.rms.ratio.energy) == [75, 26]
   expect channels.map(channel => channel.peak.ratio.energy) == [49, 25]

@@ -16,13 +16,14 @@ import ./version { Version }
 //   levelcheck --min-rms -23 --max-rms -18 --max-peak -3 --max-noise -60 one.wav two.wav
 data Options {
   files: Files,
-  rate: SampleRate?,         // samples per second
-  bits: Int?,                // bits per sample: 8, 16, 24 or 32
-  min_rms: Threshold,        // the lowest RMS that passes, such as -23
-  max_rms: Threshold,        // the highest RMS that passes, such as -18
-  max_peak: Threshold,       // the ceiling that peaks must be under, such as -3
-  max_noise: Threshold,      // the ceiling that the noise floor must be under, such as -60
+  rate: SampleRate?,  // samples per second
+  bits: Int?,  // bits per sample: 8, 16, 24 or 32
+  min_rms: Threshold,  // the lowest RMS that passes, such as -23
+  max_rms: Threshold,  // the highest RMS that passes, such as -18
+  max_peak: Threshold,  // the ceiling that peaks must be under, such as -3
+  max_noise: Threshold,  // the ceiling that the noise floor must be under, such as -60
   window: Duration = 500ms,  // the length of the stretch that noise is measured over
+  skip_padding: Bool,  // measure noise between the zeros that pad each channel's start and end
 } where min_rms <= max_rms, "--min-rms is above --max-rms"
 
 Options is cli.Cli {
@@ -59,6 +60,7 @@ spec fn asks_for(options: Options, settings: Settings) -> Bool {
   settings.rate == options.rate
     and settings.depth.map(depth => 8 * depth.bytes) == options.bits
     and settings.window == options.window
+    and settings.skips_padding == options.skip_padding
 }
 
 // What was measured in one file.
@@ -123,7 +125,7 @@ pub proof fn no_channel_is_left_out(
 spec fn are_recordings_of(recordings: [Recording], files: [cli.File], settings: Settings) -> Bool {
   recordings.size == files.size and every index, recording in recordings {
     recording.name == "{files[index]}"
-      and chapter.are_measured(recording.channels, settings.window)
+      and chapter.are_measured(recording.channels, settings)
       and every contents: List<u8> {
         if io.holds(files[index].path().display(), contents) {
           chapter.problem_with(contents, settings) is none
@@ -220,7 +222,13 @@ fn main() -> u8 {
     return refuse("--window must be longer than zero, and short enough to fit in a file")
   }
 
-  settings = Settings { rate: options.rate, depth, window: options.window }
+  settings = Settings {
+    rate: options.rate,
+    depth,
+    window: options.window,
+    skips_padding: options.skip_padding,
+  }
+
   recordings = read_book(options.files, settings) else return bad_input
 
   (book, names) = chapters_in(recordings)

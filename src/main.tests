@@ -387,6 +387,200 @@ test "with no --rate or --bits, the other refusals are the same" with scenarios 
   })
 }
 
+// Checks 8-bit files at 8 Hz, where the usual window is four samples.
+fn check_8_bit(arguments: Str, min_rms: Int = -12) -> CommandResult {
+  limits = "--min-rms {min_rms} --max-rms -6 --max-peak -1 --max-noise -35"
+  run_command("--rate 8 --bits 8 {limits} {arguments}")
+}
+
+test "padding hides a noisy room, unless it's skipped" with scenarios {
+  with_tool(() => {
+    write_file("one.raw", runs(8, [(4, 0), (4, 5), (4816, 65)]))
+    expect check_8_bit("--skip-padding one.raw") == CommandResult {
+      exit_code: 1,
+      stdout: """
+        Chapter     Length  RMS dB  Peak dB  Noise dB  Quietest at  With no gain
+        one.raw  10:03.000   -5.82    -5.82    -28.10     0:00.500  RMS too high, noise too high
+
+        No gain in whole tenths of a decibel meets every limit. These conflict:
+
+        Chapter  Limit                   Gain needed
+        one.raw  RMS at least -12.00 dB  -6.1 dB or higher
+        one.raw  noise under -35.00 dB   -7.0 dB or lower
+
+        """,
+    }
+
+    expect check_8_bit("one.raw") == CommandResult {
+      stdout: """
+        Chapter     Length  RMS dB  Peak dB  Noise dB  Quietest at  With no gain
+        one.raw  10:03.000   -5.82    -5.82      -inf     0:00.000  RMS too high
+        A noise floor of -inf is pure silence. It passes, but says nothing of the room's noise.
+
+        Recommended gain: -3.2 dB
+        Every chapter meets every limit at any gain from -6.1 dB to -0.2 dB.
+
+        """,
+    }
+  })
+}
+
+test "padding that's shorter than the window is skipped too" with scenarios {
+  with_tool(() => {
+    write_file("tail.raw", runs(8, [(4, 3), (2400, 35), (1, 2), (3, 1), (3, 0)]))
+    expect check_8_bit("--skip-padding tail.raw", min_rms: -10) == CommandResult {
+      stdout: """
+        Chapter     Length  RMS dB  Peak dB  Noise dB  Quietest at  With no gain
+        tail.raw  5:01.375  -11.21   -11.19    -39.65     5:00.500  RMS too low
+
+        Recommended gain: +2.9 dB
+        Every chapter meets every limit at any gain from +1.3 dB to +4.6 dB.
+
+        """,
+    }
+  })
+}
+
+test "the quietest stretch may begin where the padding ends, and a tie goes to the first"
+    with scenarios {
+  with_tool(() => {
+    write_file("ends.raw", runs(8, [
+      (1, 0),
+      (1, 1),
+      (2, 0),
+      (1, 1),
+      (2604, 50),
+      (1, 1),
+      (2, 0),
+      (1, 1),
+      (2, 0),
+    ]))
+    write_file("bare.raw", runs(8, [(4, 50), (4, 1), (4, 50)]))
+    expect check_8_bit("--skip-padding ends.raw bare.raw") == CommandResult {
+      stdout: """
+        Chapter     Length  RMS dB  Peak dB  Noise dB  Quietest at  With no gain
+        ends.raw  5:26.875   -8.11    -8.10    -45.09     0:00.125  passes
+        bare.raw  0:01.500   -9.86    -8.10    -42.08     0:00.500  passes
+
+        Recommended gain: 0.0 dB (no change)
+        Every chapter meets every limit at any gain from -2.1 dB to +2.1 dB.
+
+        """,
+    }
+  })
+}
+
+test "zeros between sounds aren't padding" with scenarios {
+  with_tool(() => {
+    write_file("gap.raw", runs(8, [(4, 0), (8, 50), (4, 0), (4164, 50)]))
+    expect check_8_bit("--skip-padding gap.raw") == CommandResult {
+      stdout: """
+        Chapter    Length  RMS dB  Peak dB  Noise dB  Quietest at  With no gain
+        gap.raw  8:42.500   -8.10    -8.10      -inf     0:01.500  passes
+        A noise floor of -inf is pure silence. It passes, but says nothing of the room's noise.
+
+        Recommended gain: 0.0 dB (no change)
+        Every chapter meets every limit at any gain from -3.8 dB to +2.1 dB.
+
+        """,
+    }
+  })
+}
+
+test "each channel has its own padding" with scenarios {
+  with_tool(() => {
+    left = runs(16, [(2, 0), (4, 20), (1468, 0x2020)])
+    right = runs(16, [(1469, 0x2020), (4, 30), (1, 0)])
+    write_file("two.wav", stereo(left, right))
+    expect check_wav("--skip-padding two.wav") == CommandResult {
+      stdout: """
+        Chapter            Length  RMS dB  Peak dB  Noise dB  Quietest at  With no gain
+        two.wav (left)   3:04.250  -12.02   -12.01    -64.29     0:00.250  RMS too high
+        two.wav (right)  3:04.250  -12.02   -12.01    -60.77     3:03.625  RMS too high
+
+        Recommended gain: -8.5 dB
+        Every chapter meets every limit at any gain from -10.9 dB to -6.0 dB.
+
+        """,
+    }
+  })
+}
+
+test "a channel of nothing but zeros has no padding, and is silent" with scenarios {
+  with_tool(() => {
+    write_file("good.raw", runs(8, [(4, 50), (4, 1), (4, 50)]))
+    write_file("dead.raw", runs(8, [(8, 0)]))
+    expect check_8_bit("--skip-padding good.raw dead.raw") == CommandResult {
+      exit_code: 1,
+      stdout: """
+        Chapter     Length  RMS dB  Peak dB  Noise dB  Quietest at  With no gain
+        good.raw  0:01.500   -9.86    -8.10    -42.08     0:00.500  passes
+        dead.raw  0:01.000    -inf     -inf      -inf     0:00.000  RMS too low
+        A noise floor of -inf is pure silence. It passes, but says nothing of the room's noise.
+
+        No gain in whole tenths of a decibel meets every limit. These conflict:
+
+        Chapter   Limit                   Gain needed
+        dead.raw  RMS at least -12.00 dB  none is enough, since the chapter is silent
+
+        """,
+    }
+  })
+}
+
+test "a file with less than a window between a channel's padding is refused" with scenarios {
+  with_tool(() => {
+    write_file("good.raw", runs(8, [(4, 50), (4, 1), (4, 50)]))
+    write_file("blip.raw", runs(8, [(4, 0), (1, 50), (1, 0), (1, 50), (4, 0)]))
+    write_file("short.raw", runs(8, [(1, 0), (1, 50), (1, 0)]))
+    blip = runs(16, [(6, 0), (3, 50), (7, 0)])
+    write_file("left.wav", stereo(blip, spoken(2048, 12, 6)))
+    write_file("right.wav", stereo(spoken(0, 0, 0), blip))
+
+    too_short = "is shorter than the --window that noise is measured over"
+    too_padded = "the sound between a channel's padding {too_short}"
+    expect check_8_bit("--skip-padding good.raw blip.raw") == refusal("blip.raw: {too_padded}")
+    expect check_wav("--skip-padding left.wav") == refusal("left.wav: {too_padded}")
+    expect check_wav("--skip-padding right.wav") == refusal("right.wav: {too_padded}")
+    expect check_8_bit("--skip-padding short.raw") == refusal("short.raw: the file {too_short}")
+    expect first_noise(check_8_bit("--skip-padding --window 375ms blip.raw")) == "-9.86 at 0:00.500"
+    expect first_noise(check_8_bit("blip.raw")) == "-inf at 0:00.000"
+  })
+}
+
+test "an 8-bit WAV is padded with 128, and a byte of 0 is sound" with scenarios {
+  with_tool(() => {
+    samples = runs(8, [(4, 128), (1, 0), (4, 129), (1, 0), (4, 128)])
+    write_file("one.wav", Header { bits: 8 }.file(samples))
+    expect first_noise(check_wav("--skip-padding one.wav")) == "-42.08 at 0:00.625"
+  })
+}
+
+test "the RMS counts the padding even if it's skipped, since the file is delivered with it"
+    with scenarios {
+  with_tool(() => {
+    // The sound alone is at -9.86 dB, and would pass with no gain.
+    write_file("one.raw", runs(8, [(18, 0), (4, 50), (4, 1), (4, 50), (18, 0)]))
+    expect check_8_bit("--skip-padding one.raw") == CommandResult {
+      stdout: """
+        Chapter    Length  RMS dB  Peak dB  Noise dB  Quietest at  With no gain
+        one.raw  0:06.000  -15.88    -8.10    -42.08     0:02.750  RMS too low
+
+        Recommended gain: +5.4 dB
+        Every chapter meets every limit at any gain from +3.9 dB to +7.0 dB.
+
+        """,
+    }
+  })
+}
+
+test "--skip-padding is in the help, and takes no value" with scenarios {
+  with_tool(() => {
+    expect run_command("--help").stdout.contains("--skip-padding ")
+    expect check("--skip-padding=yes one") == misuse("--skip-padding doesn't take a value")
+  })
+}
+
 const sound = "dddddddd!!!!dddddddd"
 
 // Checks files that hold a few milliseconds of audio, written as text.
