@@ -884,15 +884,16 @@ test "a wrong limit is refused, and never rounded" with scenarios {
 }
 
 // A take is 43 samples: speech, one peak, and a pause that may start anywhere. About one in
-// sixteen is blank instead.
-data Take { speech: u8, peak: u8, noise: u8, pause_at: u8 }
+// sixteen is blank instead. Padding replaces up to 21 samples at each end.
+data Take { speech: u8, peak: u8, noise: u8, pause_at: u8, padding: (u8, u8)? }
 type Takes = List<Take> where 1 <= it.size <= 4
 type SmallWindow = Int where 1 <= it <= 9
 
 // Each size is a share of full scale, so that books pass and fail at every depth.
 fn Take.samples(self, bits: Int) -> List<Int> {
   List.filled_by(43, i => {
-    size = if @speech % 16 == 15 {
+    is_padding = @padding is some((head, tail)) and (i < head % 22 or i >= 43 - tail % 22)
+    size = if @speech % 16 == 15 or is_padding {
       0
     } else if 0 <= i - @pause_at % 35 < 9 {
       Int(@noise) * (1 + i % 3) / 2
@@ -922,10 +923,10 @@ fn run_job(job: Job, options_and_files: Str) -> Outcome {
     arguments.add(" {option} {(F64(job.limits[index]) / 100.0).to_fixed(2)}")
   }
 
+  if job.chapters[0].skips_padding { arguments.add(" --skip-padding") }
   result = run_command(arguments)
-  expect result.stderr == ""
   lines = result.stdout.lines().map(line => line.words().list().join(" "))
-  Outcome { exit_code: result.exit_code, lines }
+  Outcome { exit_code: result.exit_code, lines, stderr: result.stderr }
 }
 
 fn sample_bytes(sample: Int, bits: Int) -> List<u8> { copy u32.wrap(sample).le_bytes()[..bits / 8] }
@@ -936,13 +937,14 @@ test "the whole report agrees with the model" (
   rate_less_one: u8,
   nudges: [u8; 4],
 ) with scenarios {
-  (bits, rate) = (each(8, 16, 24, 32), 1 + Int(rate_less_one))
+  (bits, rate, skips_padding) = (each(8, 16, 24, 32), 1 + Int(rate_less_one), each(false, true))
   chapters = List.filled_by(takes.size, i => Track {
     name: "take{i}",
     samples: takes[i].samples(bits),
     bits,
     rate,
     window,
+    skips_padding,
   })
 
   job = Job { chapters, limits: limits_near_usual(nudges) }
@@ -971,9 +973,17 @@ data Export {
 type Exports = List<Export> where 1 <= it.size <= 3
 type SmallRate = Int where 1 <= it <= 18  // So the usual window has up to nine samples.
 
-fn Export.tracks(self, name: Str) -> List<Track> {
+fn Export.tracks(self, name: Str, skips_padding: Bool = false) -> List<Track> {
   bits = 8 * @depth.bytes
-  left = Track { name, samples: @left.samples(bits), bits, rate: @rate, window: (@rate + 1) / 2 }
+  left = Track {
+    name,
+    samples: @left.samples(bits),
+    bits,
+    rate: @rate,
+    window: (@rate + 1) / 2,
+    skips_padding,
+  }
+
   right = @right else return [left]
   [
     Track { ..left, name: "{name} (left)" },
@@ -997,11 +1007,12 @@ fn Export.file(self) -> List<u8> {
 
 test "the report on a book of WAVs agrees with the model" (exports: Exports, nudges: [u8; 4])
     with scenarios {
+  skips_padding = each(false, true)
   with_tool(() => {
     var job = Job { chapters: [], limits: limits_near_usual(nudges) }, files = ""
     for index, export in exports {
       write_file("take{index}", export.file())
-      job.chapters.append(export.tracks("take{index}"))
+      job.chapters.append(export.tracks("take{index}", skips_padding))
       files.add(" take{index}")
     }
 

@@ -9,12 +9,19 @@ const limit_words: List<Text> = ["RMS at least", "RMS at most", "peak under", "n
 const violations: List<Text> = ["RMS too low", "RMS too high", "peak too high", "noise too high"]
 
 // A raw file, a mono WAV or one channel of a stereo WAV. The window is in samples.
-pub data Track { name: Text, samples: List<Int>, bits: Int, rate: Int, window: Int }
+pub data Track {
+  name: Text,
+  samples: List<Int>,
+  bits: Int,
+  rate: Int,
+  window: Int,
+  skips_padding: Bool,
+}
 
 pub data Job { chapters: List<Track>, limits: List<Int> }
 
-// The exit code, and the report's lines with single spaces between their words.
-pub data Outcome { exit_code: Int, lines: List<Text> }
+// The exit code, the report's lines with single spaces between their words, and any message.
+pub data Outcome { exit_code: Int, lines: List<Text>, stderr: Text = "" }
 
 // The gains, in tenths, at which a chapter meets a limit.
 data Trial { chapter: Int, limit: Int, gains: List<Int> }
@@ -23,6 +30,12 @@ data Trial { chapter: Int, limit: Int, gains: List<Int> }
 const widest_gain = 1000
 
 pub fn Job.outcome(self) -> Outcome {
+  if @chapters.first_where(track => track.starts().is_empty()) is some(track) {
+    file = track.name.cut(' ').0
+    reason = "the sound between a channel's padding is shorter than the --window that noise is measured over"
+    return Outcome { exit_code: 2, lines: [], stderr: "levelcheck: {file}: {reason}\n" }
+  }
+
   var lines: List<Text> = ["Chapter Length RMS dB Peak dB Noise dB Quietest at With no gain"]
   var trials = List<Trial>()
   tried = List.filled_by(2 * widest_gain + 1, i => i - widest_gain)
@@ -60,9 +73,19 @@ fn Track.level(self, samples: [Int]) -> F64 {
   2000.0 * ((squares / F64(samples.size)).sqrt() / F64((1 << (@bits - 1)) - 1)).log10()
 }
 
-fn Track.quietest_start(self) -> Int {
+fn is_silent(samples: [Int]) -> Bool { samples.all(sample => sample == 0) }
+
+// Returns where each stretch starts that may be the noise floor.
+fn Track.starts(self) -> List<Int> {
   starts = List.filled_by(@samples.size - @window + 1, start => start)
-  starts.min_by(start => @samples[start..start + @window].sum(sample => i128(sample) * sample))
+  if not @skips_padding or is_silent(@samples) { return starts }
+  starts.filter(
+    start => not is_silent(@samples[..start + 1]) and not is_silent(@samples[start + @window - 1..])
+  )
+}
+
+fn Track.quietest_start(self) -> Int {
+  @starts().min_by(start => @samples[start..start + @window].sum(sample => i128(sample) * sample))
     else panic("a chapter fills the window")
 }
 
