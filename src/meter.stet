@@ -1,5 +1,7 @@
 // Measures samples in one pass, and keeps only the latest window of them in memory.
 
+part proofs/meter
+
 import ./pcm { Sample }
 
 // The number of samples in the stretch that the noise floor is measured over.
@@ -71,6 +73,26 @@ pub spec fn is_quietest(
   is_quietest_in(from, noise_end(samples, skips_padding), start, energy, samples, window)
 }
 
+// With the padding skipped, the noise floor's stretch has no padding in it, and no other such
+// stretch is quieter.
+pub proof fn no_padding_is_measured(start: Int, energy: Int, samples: [Sample], window: Int) {
+  require is_quietest(start, energy, samples, window, true)
+  claim every at in start..start + window { not is_padding(samples, at) }
+  claim every other in 0..=samples.size - window {
+    if every at in other..other + window { not is_padding(samples, at) } {
+      energy <= energy_of(samples[other..other + window])
+    }
+  }
+}
+
+// This defines padding again, sample by sample, to check `noise_start` and `noise_end`.
+spec fn is_padding(samples: [Sample], at: Int) -> Bool {
+  require 0 <= at < samples.size
+
+  (any sample in samples { sample != 0 })
+    and ((every i in 0..=at { samples[i] == 0 }) or every i in at..samples.size { samples[i] == 0 })
+}
+
 pub spec fn measures(
   measurement: Measurement,
   samples: [Sample],
@@ -133,6 +155,7 @@ pub inline fn Meter.add(edit self, sample: Sample) {
   claim @heard == old @heard + [sample] and @window == old @window
   claim @skips_padding == old @skips_padding
 
+  proof padding_after(@heard, sample)
   @heard = proof_only(@heard + [sample])
   @count += 1
   @energy += square(sample)
@@ -146,6 +169,11 @@ pub inline fn Meter.add(edit self, sample: Sample) {
   @recent.push_back(sample)
   @recent_energy += square(sample)
   if @count < @window { return }
+  prove @recent_energy == energy_of(@heard[@count - @window..@count])
+  prove if @quietest is some(stretch) {
+    from = noise_start(@heard, @skips_padding)
+    is_quietest_in(from, @count - 1, stretch.start, stretch.energy, @heard, @window)
+  }
 
   // Of equally quiet stretches, the first is kept.
   if @quietest is some(stretch) and stretch.energy <= @recent_energy { return }
@@ -153,8 +181,30 @@ pub inline fn Meter.add(edit self, sample: Sample) {
   // Few samples get this far, so looking for padding only here costs next to nothing.
   if @skips_padding {
     starts_in_padding = @energy == @recent_energy and @recent[0] == 0
+    prove starts_in_padding == (@peak == 0 or @count - @window < noise_start(@heard, true)) by {
+      if @peak > 0 {
+        padding_by_energy(@heard, @count - @window)
+      } else {
+        only_zeros_lack_energy(@heard)
+      }
+    }
+
     if starts_in_padding { return }
+    prove if @quietest is some(stretch) {
+      (@energy > @energy_before_end) == (stretch.start + @window <= noise_end(@heard, true))
+    } by {
+      if @skips_padding and @quietest is some(stretch) {
+        padding_by_energy(@heard, stretch.start + @window - 1)
+      }
+    }
+
     if @energy > @energy_before_end { @fallback = @quietest }
+    prove if sample == 0 and @fallback is some(other) {
+      is_quietest(other.start, other.energy, @heard, @window, true)
+    } by {
+      cases @energy > @energy_before_end
+    }
+
     @energy_before_end = @energy - square(sample)
   }
 
@@ -166,7 +216,19 @@ pub fn Meter.measurement(self) -> Measurement? {
   claim (result is none) == (noise_length(@heard, @skips_padding) < @window)
   claim if result is some(measurement) { measures(measurement, @heard, @window, @skips_padding) }
 
+  prove if @skips_padding and @quietest is some(stretch) {
+    (@energy > @energy_before_end) == (stretch.start + @window <= noise_end(@heard, true))
+  } by {
+    if @skips_padding and @quietest is some(stretch) {
+      padding_by_energy(@heard, stretch.start + @window - 1)
+    }
+  }
+
   if @count < @window { return none }
+  prove if @peak == 0 { energy_of(@heard[..@window]) == 0 } by {
+    only_zeros_lack_energy(@heard[..@window])
+  }
+
   quietest = if @peak == 0 {
     Stretch { start: 0, energy: 0 }  // Pure silence has no padding.
   } else if @skips_padding and @energy == @energy_before_end {
