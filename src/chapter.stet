@@ -358,6 +358,17 @@ fn from_meters(
     }
   }
 
+  // A channel's meter heard the only samples that the channel can have.
+  prove every bytes: List<u8> {
+    every samples: List<Sample> {
+      every channel, sound in meters {
+        if have_heard(meters, bytes, encoding) and pcm.encodes(bytes, encoding, channel, samples) {
+          samples == sound.heard
+        }
+      }
+    }
+  }
+
   if meters.any(sound => sound.count < sound.window) { fail Unusable.too_short }
   meters.map(sound => from_meter(sound, encoding.depth, rate) else fail Unusable.too_padded)
 }

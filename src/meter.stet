@@ -156,6 +156,9 @@ pub inline fn Meter.add(edit self, sample: Sample) {
   claim @skips_padding == old @skips_padding
 
   proof padding_after(@heard, sample)
+  proof zero_changes_nothing(@heard, @quietest, @window)
+  proof zero_changes_nothing(@heard, @fallback, @window)
+
   @heard = proof_only(@heard + [sample])
   @count += 1
   @energy += square(sample)
@@ -169,7 +172,7 @@ pub inline fn Meter.add(edit self, sample: Sample) {
   @recent.push_back(sample)
   @recent_energy += square(sample)
   if @count < @window { return }
-  prove @recent_energy == energy_of(@heard[@count - @window..@count])
+  prove @heard[@count - @recent.size..] == @heard[@count - @window..@count]
   prove if @quietest is some(stretch) {
     from = noise_start(@heard, @skips_padding)
     is_quietest_in(from, @count - 1, stretch.start, stretch.energy, @heard, @window)
@@ -182,29 +185,12 @@ pub inline fn Meter.add(edit self, sample: Sample) {
   if @skips_padding {
     starts_in_padding = @energy == @recent_energy and @recent[0] == 0
     prove starts_in_padding == (@peak == 0 or @count - @window < noise_start(@heard, true)) by {
-      if @peak > 0 {
-        padding_by_energy(@heard, @count - @window)
-      } else {
-        only_zeros_lack_energy(@heard)
-      }
+      if @peak > 0 { padding_by_energy(@heard, @count - @window) } else { prove @energy == 0 }
     }
 
     if starts_in_padding { return }
-    prove if @quietest is some(stretch) {
-      (@energy > @energy_before_end) == (stretch.start + @window <= noise_end(@heard, true))
-    } by {
-      if @skips_padding and @quietest is some(stretch) {
-        padding_by_energy(@heard, stretch.start + @window - 1)
-      }
-    }
-
+    proof end_by_energy(@heard, @quietest, @window)
     if @energy > @energy_before_end { @fallback = @quietest }
-    prove if sample == 0 and @fallback is some(other) {
-      is_quietest(other.start, other.energy, @heard, @window, true)
-    } by {
-      cases @energy > @energy_before_end
-    }
-
     @energy_before_end = @energy - square(sample)
   }
 
@@ -216,19 +202,8 @@ pub fn Meter.measurement(self) -> Measurement? {
   claim (result is none) == (noise_length(@heard, @skips_padding) < @window)
   claim if result is some(measurement) { measures(measurement, @heard, @window, @skips_padding) }
 
-  prove if @skips_padding and @quietest is some(stretch) {
-    (@energy > @energy_before_end) == (stretch.start + @window <= noise_end(@heard, true))
-  } by {
-    if @skips_padding and @quietest is some(stretch) {
-      padding_by_energy(@heard, stretch.start + @window - 1)
-    }
-  }
-
+  proof end_by_energy(@heard, @quietest, @window)
   if @count < @window { return none }
-  prove if @peak == 0 { energy_of(@heard[..@window]) == 0 } by {
-    only_zeros_lack_energy(@heard[..@window])
-  }
-
   quietest = if @peak == 0 {
     Stretch { start: 0, energy: 0 }  // Pure silence has no padding.
   } else if @skips_padding and @energy == @energy_before_end {
