@@ -45,7 +45,8 @@ Each "or higher" line conflicts with at least one "or lower" line, and the rever
 
 - Limits are in dB, to at most two decimal places. RMS may be at either end of its range, but the
   peak and the noise floor have to be under their ceilings.
-- The noise floor is the RMS of the quietest 500 ms. For another length, add `--window 2s`.
+- The noise floor is the RMS of the quietest 500 ms. For another length, add `--window 2s`. If
+  your editor pads its exports with digital silence, add `--skip-padding`.
 - A book that already passes gets no change. Any other gets the middle of the gains that pass.
 - A gain is judged as an exact multiplication. Your editor will round or dither the samples, so check
   the exported files again.
@@ -58,6 +59,18 @@ Each "or higher" line conflicts with at least one "or lower" line, and the rever
 An hour of audio takes about a second for each channel, and only one window of each is in memory at a
 time.
 
+### Padding
+Digital silence at the ends of a chapter hides the room's noise. A channel's *padding* is the run of
+zero samples at its start and the run at its end, however short or long. With `--skip-padding`, the
+noise floor is the quietest stretch that lies wholly between the two, in a raw or a WAV chapter.
+
+- Only the noise floor skips it. The RMS, the peak, `Length` and `Quietest at` go by the whole file, as
+  you'll deliver it.
+- Zeros between sounds aren't padding, so a whole window of them still gives `-inf`.
+- Each channel has its own padding. One of nothing but zeros has none, and is reported as silent.
+- If less than a window lies between a channel's padding, the file is refused, and the message has the
+  word `padding`.
+
 ### WAV files
 A file that begins `RIFF`, any 4 bytes, then `WAVE` is read as a WAV, whatever its name.
 
@@ -69,7 +82,8 @@ A file that begins `RIFF`, any 4 bytes, then `WAVE` is read as a WAV, whatever i
 - Each channel of a stereo file counts as a chapter, so a dead one is reported as silent. They're never
   mixed. There's still one gain for the whole book.
 
-A WAV that can't be measured is refused with one of these words, or for being shorter than the window.
+A WAV that can't be measured is refused with one of these words, for being shorter than the window, or
+for its padding.
 
 | Word | When |
 |-|-|
@@ -116,6 +130,8 @@ contents, they suppose that it doesn't change while it's read.
 - A chapter's samples are all those of a raw file, or all those of one channel in a WAV's `data` chunk,
   and nothing else. Either way, the RMS, peak and noise floor are those of just these samples. No
   stretch of the window's length is quieter, wherever it starts.
+- With `--skip-padding`, that goes for the stretches between the padding: the noise floor's has no
+  padding in it, and no other of them is quieter. The RMS and peak still count every sample.
 - If any gain passes, one is recommended, and the printed range is exactly the gains that pass for
   every chapter, judged by the true levels with no rounding. The recommended gain is in that range: no
   change if that passes, and otherwise the middle. So it can't clip a peak or pass a silent chapter.
@@ -124,12 +140,12 @@ contents, they suppose that it doesn't change while it's read.
 - A level in the table is within 0.01 dB of the true one, and on the same side of its limits. A row
   has its own chapter's name and times, and names just the limits that the chapter breaks.
 - A chapter is only measured if it was opened as a regular file.
-- A WAV that can be read is refused if it has a fault in the table above or is shorter than the window,
-  and for a fault that it has. So if a good WAV is cut short after its signature, or is added to, it's
-  refused.
+- A WAV that can be read is refused if it has a fault in the table above, is shorter than the window
+  or, with `--skip-padding`, has less than a window between a channel's padding, and for a fault that it
+  has. So if a good WAV is cut short after its signature, or is added to, it's refused.
 - Any other regular file that can be read is refused if it has one of the signatures above, lacks
-  `--rate` or `--bits`, ends partway through a sample or is shorter than the window, and for the first
-  of those reasons.
+  `--rate` or `--bits`, ends partway through a sample, is shorter than the window or, with
+  `--skip-padding`, has less than a window between its padding, and for the first of those reasons.
 - Otherwise a file is only refused by the check for changes, which every file gets once they've all been
   read. A file that's refused or can't be read stops the run with no report.
 - Once the command line is parsed, the exit code is 0 or 1 only if the whole report was written, and
@@ -157,9 +173,11 @@ The claims on `main` tie these together. src/promises.stet says what the report'
   that the first bad file is the one reported.
 - That `excess` agrees with the logarithm, that a printed level is the *nearest* fair hundredth, and
   that of equally quiet stretches the first is reported.
+- That memory doesn't grow with the padding.
 - The tables' headings and layout, and the spelling of numbers and file names.
 
-Generated books, both raw and WAV, are run through the whole command at each depth, and compared with
-the plain model in src/model.tests. The scripts in test/ run the built program on an hour of audio, on
-a ten-minute window, on WAVs that Python wrote, on a WAV of 4 GB, on a chapter that changes during the
-run, on real pipes, devices and sockets, and on tones that are checked again once the gain is applied.
+Generated books, both raw and WAV, are run through the whole command at each depth, with and without
+`--skip-padding`, and compared with the plain model in src/model.tests. The scripts in test/ run the
+built program on an hour of audio, on an hour of padding, on a ten-minute window, on WAVs that Python
+wrote, on a WAV of 4 GB, on a chapter that changes during the run, on real pipes, devices and sockets,
+and on tones that are checked again once the gain is applied.

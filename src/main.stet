@@ -16,14 +16,14 @@ import ./version { Version }
 //   levelcheck --min-rms -23 --max-rms -18 --max-peak -3 --max-noise -60 one.wav two.wav
 data Options {
   files: Files,
-  rate: SampleRate?,  // samples per second
-  bits: Int?,  // bits per sample: 8, 16, 24 or 32
-  min_rms: Threshold,  // the lowest RMS that passes, such as -23
-  max_rms: Threshold,  // the highest RMS that passes, such as -18
-  max_peak: Threshold,  // the ceiling that peaks must be under, such as -3
-  max_noise: Threshold,  // the ceiling that the noise floor must be under, such as -60
+  rate: SampleRate?,         // samples per second
+  bits: Int?,                // bits per sample: 8, 16, 24 or 32
+  min_rms: Threshold,        // the lowest RMS that passes, such as -23
+  max_rms: Threshold,        // the highest RMS that passes, such as -18
+  max_peak: Threshold,       // the ceiling that peaks must be under, such as -3
+  max_noise: Threshold,      // the ceiling that the noise floor must be under, such as -60
   window: Duration = 500ms,  // the length of the stretch that noise is measured over
-  skip_padding: Bool,  // measure noise between the zeros that pad each channel's start and end
+  skip_padding: Bool,        // measure noise between the zeros at a channel's start and end
 } where min_rms <= max_rms, "--min-rms is above --max-rms"
 
 Options is cli.Cli {
