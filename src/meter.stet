@@ -161,6 +161,7 @@ pub inline fn Meter.add(edit self, sample: Sample) {
 
   @heard = proof_only(@heard + [sample])
   @count += 1
+  earlier_energy = @energy
   @energy += square(sample)
   @peak = max(@peak, Int(sample).abs())
 
@@ -191,7 +192,7 @@ pub inline fn Meter.add(edit self, sample: Sample) {
     if starts_in_padding { return }
     proof end_by_energy(@heard, @quietest, @window)
     if @energy > @energy_before_end { @fallback = @quietest }
-    @energy_before_end = @energy - square(sample)
+    @energy_before_end = earlier_energy
   }
 
   @quietest = Stretch { start: @count - @window, energy: @recent_energy }
