@@ -17,10 +17,6 @@ proof fn end_by_energy(samples: [Sample], quietest: Stretch?, window: Window) {
     (energy_of(samples) > energy_of(samples[..stretch.start + window - 1]))
       == (stretch.start + window <= noise_end(samples, true))
   }
-
-  if quietest is some(stretch) and any sample in samples { sample != 0 } {
-    padding_by_energy(samples, stretch.start + window - 1)
-  }
 }
 
 // How the padding changes with one more sample.
