@@ -122,41 +122,56 @@ levels.**
 
 ## What's proved
 These hold for every book, and for the text that the command prints. Where they speak of a file's
-contents, they suppose that it doesn't change while it's read.
+contents, they suppose that it doesn't change while it's read. Each channel counts as a chapter.
 
+**Measuring**
 - The report is on every channel of all the files that you named, in order, under the limits that you
-  gave. Below, each channel counts as a chapter. A WAV is measured at its header's rate and depth, and
-  a raw file at yours. The window is the fewest samples that last as long as `--window` at that rate.
-- A chapter's samples are all those of a raw file, or all those of one channel in a WAV's `data` chunk,
-  and nothing else. Either way, the RMS, peak and noise floor are those of just these samples. No
-  stretch of the window's length is quieter, wherever it starts.
-- With `--skip-padding`, that goes for the stretches between the padding: the noise floor's has no
-  padding in it, and no other of them is quieter. The RMS and peak still count every sample.
+  gave.
+- A WAV is measured at its header's rate and depth, and a raw file at yours. The window is `--window`,
+  rounded up to whole samples.
+- A chapter's levels come from all of its samples and nothing else: the whole of a raw file, or one
+  channel of a WAV's `data` chunk.
+- The noise floor is the quietest stretch of the window's length, wherever it starts. With
+  `--skip-padding`, it's the quietest that has no padding in it, and the RMS and peak still count every
+  sample.
+
+**The report**
 - If any gain passes, one is recommended, and the printed range is exactly the gains that pass for
   every chapter, judged by the true levels with no rounding. The recommended gain is in that range: no
-  change if that passes, and otherwise the middle. So it can't clip a peak or pass a silent chapter.
-- If no gain passes, at least one conflict is printed. There's one line, with the gain that it needs,
-  for each chapter and limit that can't be met, either alone or together with one other, and no more.
-- A level in the table is within 0.01 dB of the true one, and on the same side of its limits. A row
-  has its own chapter's name and times, and names just the limits that the chapter breaks.
+  change if that passes, and otherwise the middle. So it can't clip a peak or pass a chapter of nothing
+  but zeros.
+- If no gain passes, at least one conflict is printed. A chapter's limit is listed just if no gain
+  meets it, or if it needs a gain that another limit rules out, in that chapter or another. It's listed
+  once, with the gain that it needs.
+- A printed level is within 0.01 dB of the true one, and on the same side of its limits. A row has its
+  own chapter's name and times, and names just the limits that the chapter breaks with no gain.
+
+**Refusals and exit codes**
 - A chapter is only measured if it was opened as a regular file.
-- A WAV that can be read is refused if it has a fault in the table above, is shorter than the window
-  or, with `--skip-padding`, has less than a window between a channel's padding, and for a fault that it
-  has. So if a good WAV is cut short after its signature, or is added to, it's refused.
-- Any other regular file that can be read is refused if it has one of the signatures above, lacks
-  `--rate` or `--bits`, ends partway through a sample, is shorter than the window or, with
-  `--skip-padding`, has less than a window between its padding, and for the first of those reasons.
-- Otherwise a file is only refused by the check for changes, which every file gets once they've all been
-  read. A file that's refused or can't be read stops the run with no report.
+- A WAV is refused if it has a fault that's listed under "WAV files". So a good WAV is refused if it's
+  later added to, or cut short anywhere after its first 12 bytes.
+- Any other file is refused if it has a signature that's listed under "Other formats", lacks `--rate`
+  or `--bits`, or ends partway through a sample.
+- Either kind is refused if it's shorter than the window or, with `--skip-padding`, has less than a
+  window between a channel's padding.
+- Otherwise a regular file that can be read is only refused by the check for changes, which every file
+  gets once they've all been read. That this check notices a change is only tested.
+- A file that's refused or can't be read stops the run with no report.
 - Once the command line is parsed, the exit code is 0 or 1 only if the whole report was written, and
-  then it agrees with the verdict. It's 3 if the write failed. It's 2 just for such a file, a wrong
-  `--bits`, or a window that's empty or, at the `--rate` that you gave, longer than any file.
-- It changes no file.
+  then it agrees with the verdict. It's 3 if the write failed. It's 2 just for a file that's refused or
+  can't be read, a wrong `--bits`, or a window that's empty or, at your `--rate`, too long for any file.
+- The command changes no file.
 
 The claims on `main` tie these together. src/promises.stet says what the report's text has to be, and
 `layout_of` in src/wav.stet says what a good WAV is.
 
 ### Where the proofs stop
+- They're about the file as it is, which may not be the whole chapter. A raw file that was cut between
+  two samples still gets a verdict, and so does an unfinished WAV whose header matches what's been
+  written so far. Check `Length`.
+- Only exact zeros are padding or silence. Dithered padding, or a muted gap that's shorter than the
+  window, can still hide a noisy room, and the report has no note on it.
+- They take a gain to be an exact multiplication, without your editor's rounding or dither.
 - They start from the options as Stet's library parses them, and from the bytes that it reads. They
   take its word for which files are regular.
 - They end at the cells of each table, and take the library's word for laying those out and for
@@ -169,10 +184,11 @@ The claims on `main` tie these together. src/promises.stet says what the report'
 - Parsing the command line, its defaults, and the exit code when it's rejected.
 - That the check for changes refuses a file that has changed, and passes one that hasn't.
 - That pipes, devices and sockets are refused at once and left unread, and that links are followed.
-- The messages on standard error, with the formats' names and the word for each fault of a WAV, and
-  that the first bad file is the one reported.
-- That `excess` agrees with the logarithm, that a printed level is the *nearest* fair hundredth, and
-  that of equally quiet stretches the first is reported.
+- The messages on standard error, which say why a file was refused, and that the first bad file is the
+  one reported.
+- That `excess` agrees with the logarithm.
+- That a printed level is the *nearest* hundredth on the right side of its limits.
+- That of equally quiet stretches, the first is reported.
 - That memory doesn't grow with the padding.
 - The tables' headings and layout, and the spelling of numbers and file names.
 
