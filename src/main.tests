@@ -581,6 +581,62 @@ test "--skip-padding is in the help, and takes no value" with scenarios {
   })
 }
 
+test "a quietest stretch that's more than half zeros, but not all, gets a warning" with scenarios {
+  with_tool(() => {
+    speech = runs(8, [(4, 50)])
+    write_file("muted.raw", speech + [4, 4, 0, 0, 0, 4, 4] + speech)
+    write_file("half.raw", speech + [2, 0, 0, 2] + speech)
+    write_file("gated.raw", speech + [0, 0, 0, 0] + speech)
+    write_file("start.raw", runs(8, [(3, 0), (1, 3), (8, 50)]))
+    expect check_8_bit("muted.raw half.raw gated.raw start.raw") == CommandResult {
+      stdout: """
+        Chapter      Length  RMS dB  Peak dB  Noise dB  Quietest at  With no gain
+        muted.raw  0:01.875  -10.81    -8.10    -36.06     0:00.625  passes
+        half.raw   0:01.500   -9.86    -8.10    -39.07     0:00.500  passes
+        gated.raw  0:01.500   -9.86    -8.10      -inf     0:00.500  passes
+        start.raw  0:01.500   -9.86    -8.10    -38.55     0:00.000  passes
+        A noise floor of -inf is pure silence. It passes, but says nothing of the room's noise.
+        muted.raw: the quietest stretch is mostly zeros, so the room may be noisier.
+        start.raw: the quietest stretch is mostly zeros, so the room may be noisier.
+
+        Recommended gain: 0.0 dB (no change)
+        Every chapter meets every limit at any gain from -1.1 dB to +1.0 dB.
+
+        """,
+    }
+  })
+}
+
+test "the zeros needn't be adjacent, and only those in the reported stretch count" with scenarios {
+  with_tool(() => {
+    speech = runs(8, [(4, 50)])
+    write_file("apart.raw", speech + [0, 1, 0, 1, 0] + speech)
+    write_file("elsewhere.raw", speech + [0, 0, 0, 0] + speech + [5, 5, 5, 5, 5] + speech)
+    write_file("tie.raw", speech + [1, 1, 0, 1, 1] + speech + [0, 0, 2, 0, 0] + speech)
+
+    options = "--rate 10 --bits 8 --min-rms -12 --max-rms -6 --max-peak -1 --max-noise -35"
+    expect run_command("{options} apart.raw elsewhere.raw tie.raw") == CommandResult {
+      exit_code: 1,
+      stdout: """
+        Chapter          Length  RMS dB  Peak dB  Noise dB  Quietest at  With no gain
+        apart.raw      0:01.300  -10.20    -8.10    -46.06     0:00.400  passes
+        elsewhere.raw  0:02.100  -10.51    -8.10    -28.10     0:01.200  noise too high
+        tie.raw        0:02.200  -10.73    -8.10    -43.05     0:00.400  passes
+        apart.raw: the quietest stretch is mostly zeros, so the room may be noisier.
+
+        No gain in whole tenths of a decibel meets every limit. These conflict:
+
+        Chapter        Limit                   Gain needed
+        tie.raw        RMS at least -12.00 dB  -1.2 dB or higher
+        elsewhere.raw  RMS at least -12.00 dB  -1.4 dB or higher
+        apart.raw      RMS at least -12.00 dB  -1.7 dB or higher
+        elsewhere.raw  noise under -35.00 dB   -7.0 dB or lower
+
+        """,
+    }
+  })
+}
+
 const sound = "dddddddd!!!!dddddddd"
 
 // Checks files that hold a few milliseconds of audio, written as text.
