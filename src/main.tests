@@ -940,8 +940,9 @@ test "a wrong limit is refused, and never rounded" with scenarios {
 }
 
 // A take is 43 samples: speech, one peak, and a pause that may start anywhere. About one in
-// sixteen is blank instead. Padding replaces up to 21 samples at each end.
-data Take { speech: u8, peak: u8, noise: u8, pause_at: u8, padding: (u8, u8)? }
+// sixteen is blank instead. Padding replaces up to 21 samples at each end, and any of the pause's
+// nine samples may be muted.
+data Take { speech: u8, peak: u8, noise: u8, pause_at: u8, padding: (u8, u8)?, muted: [Bool; 9]? }
 type Takes = List<Take> where 1 <= it.size <= 4
 type SmallWindow = Int where 1 <= it <= 9
 
@@ -952,7 +953,8 @@ fn Take.samples(self, bits: Int) -> List<Int> {
     size = if @speech % 16 == 15 or is_padding {
       0
     } else if 0 <= i - @pause_at % 35 < 9 {
-      Int(@noise) * (1 + i % 3) / 2
+      is_muted = @muted is some(muted) and muted[i - @pause_at % 35]
+      if is_muted { 0 } else { Int(@noise) * (1 + i % 3) / 2 }
     } else if i == 40 {
       100 * Int(@peak)
     } else {
@@ -1013,6 +1015,20 @@ test "the whole report agrees with the model" (
     }
 
     expect run_job(job, arguments) == job.outcome()
+  })
+}
+
+test "the report agrees with the model wherever a chapter's zeros are" with scenarios {
+  (window, skips_padding) = (each(1..=5), each(false, true))
+  with_tool(() => {
+    // This tries every list of six samples that's made of 0 and 1.
+    for digits in 0..64 {
+      samples = List.filled_by(6, at => (digits >> at) % 2)
+      track = Track { name: "one", samples, bits: 8, rate: 1, window, skips_padding }
+      job = Job { chapters: [track], limits: [-2300, -1800, -300, -2000] }
+      write_file("one", samples.map(sample => u8(sample)))
+      expect run_job(job, "--rate 1 --bits 8 --window {window}s one") == job.outcome()
+    }
   })
 }
 

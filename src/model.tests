@@ -53,6 +53,14 @@ pub fn Job.outcome(self) -> Outcome {
     )
   }
 
+  for track in @chapters {
+    start = track.quietest_start()
+    zeros = track.samples[start..start + track.window].count(sample => sample == 0)
+    if 0.5 < F64(zeros) / F64(track.window) < 1.0 {
+      lines.push("{track.name}: the quietest stretch is mostly zeros, so the room may be noisier.")
+    }
+  }
+
   lines.push("")
   passing = tried.filter(tenths => trials.all(trial => trial.has(tenths)))
   if passing.is_empty() {
