@@ -33,6 +33,8 @@
 14. If I give `--rate` or `--bits`, every WAV agrees with it or is refused. A raw chapter needs both.
 15. With `--skip-padding`, a file is refused if less than a window lies between any channel's padding.
     `Length` and `Quietest at` still go by the whole file, and memory doesn't grow with the padding.
+16. I'm warned of a channel just when more than half of the samples in its reported quietest stretch
+    are zero, but not all. A warning changes no level, time, verdict or exit code.
 
 ## Other rules
 - Pure silence has the level `-inf`. It's under every ceiling, so a window of digital silence passes
@@ -63,6 +65,7 @@
 - A printed level is the nearest hundredth, unless that's on the wrong side of a limit. So an RMS of
   -17.999 dB prints as -17.99 if the most allowed is -18. One that's within a trillionth of a decibel of
   halfway may go either way.
+- A warning spells a name just as its row does, so a control character in it is escaped, as in `\x0a`.
 - Of two middle gains, the lower is recommended.
 - Conflicts list silent chapters first, then those that need more gain, and then those that need
   less, with the worst first in each group.

@@ -71,6 +71,18 @@ noise floor is the quietest stretch that lies wholly between the two, in a raw o
 - If less than a window lies between a channel's padding, the file is refused, and the message has the
   word `padding`.
 
+### Muted gaps
+A muted breath or dithered padding can hide the room's noise too. If more than half of the samples in a
+channel's reported quietest stretch are zero, but not all, a warning follows the first table and any
+note on `-inf`:
+
+```text
+one.wav (left): the quietest stretch is mostly zeros, so the room may be noisier.
+```
+
+The zeros needn't be adjacent. You're warned with or without `--skip-padding`, and the verdict and the
+exit code stay the same. **Fewer zeros, or stronger dither, can still hide noise with no warning.**
+
 ### WAV files
 A file that begins `RIFF`, any 4 bytes, then `WAVE` is read as a WAV, whatever its name.
 
@@ -169,8 +181,8 @@ The claims on `main` tie these together. src/promises.stet says what the report'
 - They're about the file as it is, which may not be the whole chapter. A raw file that was cut between
   two samples still gets a verdict, and so does an unfinished WAV whose header matches what's been
   written so far. Check `Length`.
-- Only exact zeros are padding or silence. Dithered padding, or a muted gap that's shorter than the
-  window, can still hide a noisy room, and the report has no note on it.
+- Only exact zeros are padding or silence. So dither, or a muted gap of up to half the window, can still
+  hide a noisy room with no warning.
 - They take a gain to be an exact multiplication, without your editor's rounding or dither.
 - They start from the options as Stet's library parses them, and from the bytes that it reads. They
   take its word for which files are regular.

@@ -25,7 +25,8 @@ pub data Chapter {
   noise: Level,
   rate: SampleRate,
   sample_count: Int,
-  quietest_start: Int,  // The first sample of the stretch that `noise` is the level of.
+  quietest_start: Int,    // The first sample of the stretch that `noise` is the level of.
+  is_mostly_zeros: Bool,  // Whether more than half of that stretch's samples are zero, but not all.
   samples: ProofOnly<List<Sample>>,
 } where sample_count >= 0 and quietest_start >= 0
 
@@ -63,6 +64,10 @@ pub spec fn is_rms(level: Level, energy: Int, count: Int, depth: Depth) -> Bool 
   level.ratio.energy == energy and level.ratio.full_scale == count * depth.largest * depth.largest
 }
 
+spec fn are_mostly_zeros(samples: [Sample]) -> Bool {
+  2 * meter.zeros_in(samples) > samples.size and any sample in samples { sample != 0 }
+}
+
 // Says that the chapter's levels are those of its samples.
 pub spec fn is_measured(chapter: Chapter, depth: Depth, window: Int, skips_padding: Bool) -> Bool {
   samples = chapter.samples
@@ -75,6 +80,8 @@ pub spec fn is_measured(chapter: Chapter, depth: Depth, window: Int, skips_paddi
     and meter.is_quietest(
       chapter.quietest_start, chapter.noise.ratio.energy, samples, window, skips_padding,
     )
+    and chapter.is_mostly_zeros
+      == are_mostly_zeros(samples[chapter.quietest_start..chapter.quietest_start + window])
 }
 
 // Says that the chapter was measured at this rate, over the fewest samples that fill the window.
@@ -453,6 +460,7 @@ pub fn from_meter(sound: Meter, depth: Depth, rate: SampleRate) -> Chapter? {
     rate,
     sample_count: count,
     quietest_start: quietest.start,
+    is_mostly_zeros: sound.window / 2 < quietest.zeros < sound.window,
     samples: sound.heard,
   }
 }

@@ -637,6 +637,17 @@ test "the zeros needn't be adjacent, and only those in the reported stretch coun
   })
 }
 
+test "a warning spells a name as its row does, and an 8-bit WAV's zero is 128" with scenarios {
+  with_tool(() => {
+    write_file("a\u{1b}b", Header { bits: 8 }.file([128, 128, 129, 128]))
+    write_file("loud", Header { bits: 8 }.file([0, 0, 1, 0]))
+    lines = check_wav("a\u{1b}b loud").stdout.lines().map(line => copy line)
+    expect lines[1].starts_with(`a\x1bb `)
+    expect lines[3..5]
+      == [`a\x1bb: the quietest stretch is mostly zeros, so the room may be noisier.`, ""]
+  })
+}
+
 const sound = "dddddddd!!!!dddddddd"
 
 // Checks files that hold a few milliseconds of audio, written as text.

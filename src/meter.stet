@@ -14,7 +14,10 @@ pub spec fn energy_of(samples: [Sample]) -> Int {
   samples.sum(sample => Int(sample) * sample)
 }
 
-pub data Stretch { start: Int, energy: i128 } where start >= 0 and energy >= 0
+pub spec fn zeros_in(samples: [Sample]) -> Int { samples.count(sample => sample == 0) }
+
+// `zeros` is how many of its samples are zero.
+pub data Stretch { start: Int, energy: i128, zeros: Int } where start >= 0 and energy >= 0
 
 // `peak` is the largest distance of a sample from zero.
 pub data Measurement { count: Int, energy: i128, peak: Int, quietest: Stretch }
@@ -93,6 +96,11 @@ spec fn is_padding(samples: [Sample], at: Int) -> Bool {
     and ((every i in 0..=at { samples[i] == 0 }) or every i in at..samples.size { samples[i] == 0 })
 }
 
+spec fn counts_zeros(stretch: Stretch, samples: [Sample], window: Int) -> Bool {
+  0 <= window <= samples.size - stretch.start
+    and stretch.zeros == zeros_in(samples[stretch.start..stretch.start + window])
+}
+
 pub spec fn measures(
   measurement: Measurement,
   samples: [Sample],
@@ -105,6 +113,7 @@ pub spec fn measures(
     and is_quietest(
       measurement.quietest.start, measurement.quietest.energy, samples, window, skips_padding,
     )
+    and counts_zeros(measurement.quietest, samples, window)
 }
 
 pub type Meter {
@@ -115,6 +124,7 @@ pub type Meter {
   peak: Int = 0,
   recent: Deque<Sample> = Deque(),
   recent_energy: i128 = 0,
+  recent_zeros: Int = 0,
   quietest: Stretch? = none,  // If padding is skipped, this never starts in it, but may end in it.
 
   // These two are for when padding is skipped. `quietest` ends in padding for as long as the energy
@@ -128,6 +138,9 @@ pub type Meter {
   claim @recent.size == min(@count, @window)
   claim every i in 0..@recent.size { @recent[i] == @heard[@count - @recent.size + i] }
   claim @recent_energy == energy_of(@heard[@count - @recent.size..])
+  claim @recent_zeros == zeros_in(@heard[@count - @recent.size..])
+  claim if @quietest is some(stretch) { counts_zeros(stretch, @heard, @window) }
+  claim if @fallback is some(stretch) { counts_zeros(stretch, @heard, @window) }
   claim (@quietest is none)
     == (@count - noise_start(@heard, @skips_padding) < @window or (@skips_padding and @peak == 0))
   claim if @quietest is some(stretch) {
@@ -168,10 +181,12 @@ pub inline fn Meter.add(edit self, sample: Sample) {
   if @recent.size == @window {
     oldest = @recent.pop_front() else panic("a window has at least one sample")
     @recent_energy -= square(oldest)
+    @recent_zeros -= Int(oldest == 0)
   }
 
   @recent.push_back(sample)
   @recent_energy += square(sample)
+  @recent_zeros += Int(sample == 0)  // An `if` here takes three times as long on dither.
   if @count < @window { return }
   prove @heard[@count - @recent.size..] == @heard[@count - @window..@count]
   prove if @quietest is some(stretch) {
@@ -195,7 +210,7 @@ pub inline fn Meter.add(edit self, sample: Sample) {
     @energy_before_end = earlier_energy
   }
 
-  @quietest = Stretch { start: @count - @window, energy: @recent_energy }
+  @quietest = Stretch { start: @count - @window, energy: @recent_energy, zeros: @recent_zeros }
 }
 
 // Returns none if the samples so far, less any padding that's skipped, don't fill a window.
@@ -206,7 +221,7 @@ pub fn Meter.measurement(self) -> Measurement? {
   proof end_by_energy(@heard, @quietest, @window)
   if @count < @window { return none }
   quietest = if @peak == 0 {
-    Stretch { start: 0, energy: 0 }  // Pure silence has no padding.
+    Stretch { start: 0, energy: 0, zeros: @window }  // Pure silence has no padding.
   } else if @skips_padding and @energy == @energy_before_end {
     try @fallback
   } else {

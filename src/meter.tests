@@ -5,20 +5,24 @@ fn measure(samples: [Sample], window: Window, skips_padding: Bool = false) -> Me
 }
 
 test "the quietest stretch needn't start at a multiple of the window" {
-  expect measure([9, -9, 1, -2, 1, 9], 3)
-    == Measurement { count: 6, energy: 249, peak: 9, quietest: Stretch { start: 2, energy: 6 } }
+  expect measure([9, -9, 1, -2, 1, 9], 3) == Measurement {
+    count: 6,
+    energy: 249,
+    peak: 9,
+    quietest: Stretch { start: 2, energy: 6, zeros: 0 },
+  }
 }
 
 test "the quietest stretch may be the first or the last, and a tie goes to the earliest" {
-  expect measure([1, 1, 5, 5, 5], 2)?.quietest == Stretch { start: 0, energy: 2 }
-  expect measure([5, 5, 5, 1, 1], 2)?.quietest == Stretch { start: 3, energy: 2 }
-  expect measure([5, 0, 0, 5, 0, 0], 2)?.quietest == Stretch { start: 1, energy: 0 }
+  expect measure([1, 1, 5, 5, 5], 2)?.quietest == Stretch { start: 0, energy: 2, zeros: 0 }
+  expect measure([5, 5, 5, 1, 1], 2)?.quietest == Stretch { start: 3, energy: 2, zeros: 0 }
+  expect measure([5, 0, 0, 5, 0, 0], 2)?.quietest == Stretch { start: 1, energy: 0, zeros: 2 }
 }
 
 test "the samples have to fill a window" {
   expect measure([], 1) is none
   expect measure([3, 4], 3) is none
-  expect measure([3, 4], 2)?.quietest == Stretch { start: 0, energy: 25 }
+  expect measure([3, 4], 2)?.quietest == Stretch { start: 0, energy: 25, zeros: 0 }
 }
 
 test "the loudest samples don't overflow" {
@@ -33,7 +37,8 @@ test "agrees with adding up every stretch afresh" (samples: List<Sample>, window
   squares = samples.map(sample => i128(sample) * sample)
   var stretches = List<Stretch>()
   for start in 0..=samples.size - window {
-    stretches.push(Stretch { start, energy: squares[start..start + window].sum() })
+    zeros = samples[start..start + window].count(sample => sample == 0)
+    stretches.push(Stretch { start, energy: squares[start..start + window].sum(), zeros })
   }
 
   expected = stretches.min_by(stretch => stretch.energy).map(quietest => Measurement {
@@ -51,25 +56,29 @@ fn unpadded(samples: [Sample], window: Window) -> Stretch? {
 }
 
 test "with the padding skipped, a stretch may start or end right next to it" {
-  expect unpadded([0, 0, 0, 1, 2, 9, 9, 0], 2) == Stretch { start: 3, energy: 5 }
-  expect unpadded([0, 9, 9, 2, -1, 0, 0, 0], 2) == Stretch { start: 3, energy: 5 }
-  expect unpadded([0, 1, 0, 9, 0, 1, 0], 2) == Stretch { start: 1, energy: 1 }
+  expect unpadded([0, 0, 0, 1, 2, 9, 9, 0], 2) == Stretch { start: 3, energy: 5, zeros: 0 }
+  expect unpadded([0, 9, 9, 2, -1, 0, 0, 0], 2) == Stretch { start: 3, energy: 5, zeros: 0 }
+  expect unpadded([0, 1, 0, 9, 0, 1, 0], 2) == Stretch { start: 1, energy: 1, zeros: 1 }
 }
 
 test "zeros between sounds aren't padding, and nor is pure silence" {
-  expect unpadded([0, 0, 5, 0, 0, 0, 5, 0, 0], 2) == Stretch { start: 3, energy: 0 }
-  expect unpadded([0, 0, 0], 2) == Stretch { start: 0, energy: 0 }
+  expect unpadded([0, 0, 5, 0, 0, 0, 5, 0, 0], 2) == Stretch { start: 3, energy: 0, zeros: 2 }
+  expect unpadded([0, 0, 0], 2) == Stretch { start: 0, energy: 0, zeros: 2 }
   expect unpadded([0], 2) is none
 }
 
 test "the samples between the padding have to fill a window" {
-  expect unpadded([0, 0, 3, 0, 4, 0, 0], 3) == Stretch { start: 2, energy: 25 }
+  expect unpadded([0, 0, 3, 0, 4, 0, 0], 3) == Stretch { start: 2, energy: 25, zeros: 1 }
   expect unpadded([0, 0, 3, 0, 4, 0, 0], 4) is none
 }
 
 test "padding still counts toward everything but the quietest stretch" {
-  expect measure([0, 0, 3, -4, 0], 2, skips_padding: true)
-    == Measurement { count: 5, energy: 25, peak: 4, quietest: Stretch { start: 2, energy: 25 } }
+  expect measure([0, 0, 3, -4, 0], 2, skips_padding: true) == Measurement {
+    count: 5,
+    energy: 25,
+    peak: 4,
+    quietest: Stretch { start: 2, energy: 25, zeros: 0 },
+  }
 }
 
 test "skipping the padding finds the stretch that trimming it by hand does" {

@@ -31,7 +31,8 @@ pub spec fn joins(
     and is_verdict(verdict.bytes, names, book, limits)
 }
 
-// Says that `text` is a table with a row for each chapter in order, and then any note on silence.
+// Says that `text` is a table with a row for each chapter in order, then any note on silence, and
+// then the warnings.
 pub spec fn is_measurement_table(
   text: [u8],
   names: [Text],
@@ -43,6 +44,7 @@ pub spec fn is_measurement_table(
       and text
         == unicode.format_table(rows, [:left, :right, :right, :right, :right, :right]).bytes
           + note_on_silence(book)
+          + warning_lines(names, book)
   }
 }
 
@@ -89,6 +91,19 @@ pub spec fn status_words(measured: Chapter, limits: Limits) -> [u8] {
 spec fn note_on_silence(book: [Chapter]) -> [u8] {
   if every measured in book { measured.noise.ratio.energy > 0 } { return [] }
   "A noise floor of -inf is pure silence. It passes, but says nothing of the room's noise.\n".bytes
+}
+
+// A line for each chapter whose quietest stretch is mostly zeros, in order.
+pub spec fn warning_lines(names: [Text], book: [Chapter]) -> [u8] {
+  require book.size <= names.size
+
+  if book.is_empty() { return [] }
+  last = book.size - 1
+  earlier = warning_lines(names, book[..last])
+  if not book[last].is_mostly_zeros { return earlier }
+  earlier
+    + names[last].bytes
+    + ": the quietest stretch is mostly zeros, so the room may be noisier.\n".bytes
 }
 
 // Says that `text` recommends a gain if any passes, and otherwise says why none does.

@@ -44,6 +44,24 @@ fn measurements(names: [Text], book: [Chapter], limits: Limits) -> Text {
     )
   }
 
+  text + warnings(names, book)
+}
+
+fn warnings(names: [Text], book: [Chapter]) -> Text {
+  require names.size == book.size
+  claim result.bytes == promises.warning_lines(names, book)
+
+  var text = ""
+  for index, measured in book {
+    invariant text.bytes == promises.warning_lines(names, book[..index])
+
+    if measured.is_mostly_zeros {
+      text.add(
+        "{names[index]}: the quietest stretch is mostly zeros, so the room may be noisier.\n"
+      )
+    }
+  }
+
   text
 }
 
