@@ -528,6 +528,53 @@ test "a channel of nothing but zeros has no padding, and is silent" with scenari
   })
 }
 
+test "a copy that ends in zeros shows it in its padding" with scenarios {
+  with_tool(() => {
+    bare = runs(8, [(4, 50), (4, 1), (4, 50)])
+    write_file("copy.raw", [0] + bare + runs(8, [(13, 0)]))
+    write_file("bare.raw", bare)
+    write_file("dead.raw", runs(8, [(7, 0)]))
+
+    options = "--rate 7 --bits 8 --min-rms -12 --max-rms -6 --max-peak -1 --max-noise -35"
+    expect run_command("{options} --skip-padding copy.raw bare.raw dead.raw") == CommandResult {
+      exit_code: 1,
+      stdout: """
+        Chapter     Length  Start pad   End pad  RMS dB  Peak dB  Noise dB  Quietest at  With no gain
+        copy.raw  0:03.714   0:00.142  0:01.857  -13.21    -8.10    -42.08     0:00.714  RMS too low
+        bare.raw  0:01.714   0:00.000  0:00.000   -9.86    -8.10    -42.08     0:00.571  passes
+        dead.raw  0:01.000   0:00.000  0:00.000    -inf     -inf      -inf     0:00.000  RMS too low
+        A noise floor of -inf is pure silence. It passes, but says nothing of the room's noise.
+
+        No gain in whole tenths of a decibel meets every limit. These conflict:
+
+        Chapter   Limit                   Gain needed
+        dead.raw  RMS at least -12.00 dB  none is enough, since the chapter is silent
+
+        """,
+    }
+  })
+}
+
+test "each channel shows its own padding, and gets its own warning" with scenarios {
+  with_tool(() => {
+    left = runs(16, [(3, 0), (4, 12), (9, 4096), (2, 0)])
+    right = runs(16, [(1, 0), (4, 4096), (1, 40), (3, 0), (1, 40), (8, 4096)])
+    write_file("two.wav", stereo(left, right))
+    expect check_wav("--skip-padding two.wav") == CommandResult {
+      stdout: """
+        Chapter            Length  Start pad   End pad  RMS dB  Peak dB  Noise dB  Quietest at  With no gain
+        two.wav (left)   0:02.250   0:00.375  0:00.250  -21.07   -18.06    -68.73     0:00.375  passes
+        two.wav (right)  0:02.250   0:00.125  0:00.000  -19.82   -18.06    -64.29     0:00.625  passes
+        two.wav (right): the quietest stretch is mostly zeros, so the room may be noisier.
+
+        Recommended gain: 0.0 dB (no change)
+        Every chapter meets every limit at any gain from -1.9 dB to +1.8 dB.
+
+        """,
+    }
+  })
+}
+
 test "a file with less than a window between a channel's padding is refused" with scenarios {
   with_tool(() => {
     write_file("good.raw", runs(8, [(4, 50), (4, 1), (4, 50)]))
