@@ -36,7 +36,8 @@ pub fn Job.outcome(self) -> Outcome {
     return Outcome { exit_code: 2, lines: [], stderr: "levelcheck: {file}: {reason}\n" }
   }
 
-  var lines: List<Text> = ["Chapter Length RMS dB Peak dB Noise dB Quietest at With no gain"]
+  pads = if @chapters[0].skips_padding { " Start pad End pad" } else { "" }
+  var lines: List<Text> = ["Chapter Length{pads} RMS dB Peak dB Noise dB Quietest at With no gain"]
   var trials = List<Trial>()
   tried = List.filled_by(2 * widest_gain + 1, i => i - widest_gain)
   for chapter, track in @chapters {
@@ -92,6 +93,14 @@ fn Track.starts(self) -> List<Int> {
   )
 }
 
+// Returns the number of samples and, if padding is skipped, how many at each end are in no stretch
+// that may be the noise floor.
+fn Track.lengths(self) -> List<Int> {
+  if not @skips_padding { return [@samples.size] }
+  starts = @starts()
+  [@samples.size, starts[0], @samples.size - (starts[starts.size - 1] + @window)]
+}
+
 fn Track.quietest_start(self) -> Int {
   @starts().min_by(start => @samples[start..start + @window].sum(sample => i128(sample) * sample))
     else panic("a chapter fills the window")
@@ -116,7 +125,7 @@ fn Job.row(self, track: Track) -> Text {
   levels = track.levels()
   broken = [0, 1, 2, 3].filter(limit => not @meets(limit, levels[limit]))
   [
-    track.time(track.samples.size),
+    track.lengths().map(samples => track.time(samples)).join(" "),
     @reading(levels[0], [0, 1]),
     @reading(levels[2], [2]),
     @reading(levels[3], [3]),
