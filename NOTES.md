@@ -35,6 +35,8 @@
     `Length` and `Quietest at` still go by the whole file, and memory doesn't grow with the padding.
 16. I'm warned of a channel just when more than half of the samples in its reported quietest stretch
     are zero, but not all. A warning changes no level, time, verdict or exit code.
+17. With `--skip-padding`, and only then, each row shows exactly the padding that was skipped at each
+    end of its channel, cut to milliseconds.
 
 ## Other rules
 - Pure silence has the level `-inf`. It's under every ceiling, so a window of digital silence passes

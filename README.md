@@ -66,6 +66,9 @@ noise floor is the quietest stretch that lies wholly between the two, in a raw o
 
 - Only the noise floor skips it. The RMS, the peak, `Length` and `Quietest at` go by the whole file, as
   you'll deliver it.
+- The table gains two columns after `Length`. `Start pad` and `End pad` say how much was skipped at each
+  end, cut to milliseconds, or `0:00.000` for none. **An unusually long one can mean a failed copy,** with
+  zeros in place of part of the chapter. Its gain could clip the real one.
 - Zeros between sounds aren't padding, so a whole window of them still gives `-inf`.
 - Each channel has its own padding. One of nothing but zeros has none, and is reported as silent.
 - If less than a window lies between a channel's padding, the file is refused, and the message has the
@@ -180,7 +183,7 @@ The claims on `main` tie these together. src/promises.stet says what the report'
 ### Where the proofs stop
 - They're about the file as it is, which may not be the whole chapter. A raw file that was cut between
   two samples still gets a verdict, and so does an unfinished WAV whose header matches what's been
-  written so far. Check `Length`.
+  written so far, or a copy that ends in zeros. Check `Length` and, with `--skip-padding`, `End pad`.
 - Only exact zeros are padding or silence. So dither, or a muted gap of up to half the window, can still
   hide a noisy room with no warning.
 - They take a gain to be an exact multiplication, without your editor's rounding or dither.

@@ -5,7 +5,7 @@ import io
 import system
 import ./decibels { Level, Ratio }
 import ./formats { Format }
-import ./meter { Measurement, Meter, Window }
+import ./meter { Measurement, Meter, Padding, Window }
 import ./pcm { Depth, Encoding, Sample }
 import ./timing { SampleRate }
 import ./wav { Fault }
@@ -25,6 +25,7 @@ pub data Chapter {
   noise: Level,
   rate: SampleRate,
   sample_count: Int,
+  padding: Padding,
   quietest_start: Int,    // The first sample of the stretch that `noise` is the level of.
   is_mostly_zeros: Bool,  // Whether more than half of that stretch's samples are zero, but not all.
   samples: ProofOnly<List<Sample>>,
@@ -72,6 +73,7 @@ spec fn are_mostly_zeros(samples: [Sample]) -> Bool {
 pub spec fn is_measured(chapter: Chapter, depth: Depth, window: Int, skips_padding: Bool) -> Bool {
   samples = chapter.samples
   chapter.sample_count == samples.size
+    and meter.is_skipped(chapter.padding, samples, skips_padding)
     and is_rms(chapter.rms, meter.energy_of(samples), samples.size, depth)
     and (any peak: Int {
       peak >= 0 and meter.is_peak(peak, samples) and is_rms(chapter.peak, peak * peak, 1, depth)
@@ -452,13 +454,14 @@ pub fn from_meter(sound: Meter, depth: Depth, rate: SampleRate) -> Chapter? {
       and is_measured(chapter, depth, sound.window, sound.skips_padding)
   }
 
-  Measurement { count, energy, peak, quietest } = try sound.measurement()
+  Measurement { count, energy, peak, quietest, padding } = try sound.measurement()
   Chapter {
     rms: rms_level(energy, count, depth),
     peak: rms_level(i128(peak) * peak, 1, depth),
     noise: rms_level(quietest.energy, sound.window, depth),
     rate,
     sample_count: count,
+    padding,
     quietest_start: quietest.start,
     is_mostly_zeros: sound.window / 2 < quietest.zeros < sound.window,
     samples: sound.heard,

@@ -153,7 +153,7 @@ spec fn is_answer(text: [u8], has_gain: Bool, options: Options) -> Bool {
           lists_channels(book, names, recordings) and any limits: Limits {
             are_limits_in(options, limits)
               and has_gain == gains.can_pass(book, limits)
-              and promises.is_report(text, names, book, limits)
+              and promises.is_report(text, names, book, limits, options.skip_padding)
           }
         }
       }
@@ -233,7 +233,7 @@ fn main() -> u8 {
 
   (book, names) = chapters_in(recordings)
   publisher = options.limits()
-  findings = report.of(names, book, publisher)
+  findings = report.of(names, book, publisher, options.skip_padding)
   prove are_recordings_of(recordings, options.files, settings)
   io.write_stdout(findings.text) catch e {
     return io.report(output_lost, "levelcheck: the report is incomplete: {e}")

@@ -145,7 +145,8 @@ fn write_pauses(name: Str) {
 
 // Returns the noise floor of the first chapter, and when it starts.
 fn first_noise(result: CommandResult) -> Text {
-  result.stdout.lines()[1].words().list()[4..6].join(" at ")
+  column = if result.stdout.contains("Start pad") { 6 } else { 4 }
+  result.stdout.lines()[1].words().list()[column..column + 2].join(" at ")
 }
 
 test "the noise floor is measured over the --window" with scenarios {
@@ -399,8 +400,8 @@ test "padding hides a noisy room, unless it's skipped" with scenarios {
     expect check_8_bit("--skip-padding one.raw") == CommandResult {
       exit_code: 1,
       stdout: """
-        Chapter     Length  RMS dB  Peak dB  Noise dB  Quietest at  With no gain
-        one.raw  10:03.000   -5.82    -5.82    -28.10     0:00.500  RMS too high, noise too high
+        Chapter     Length  Start pad   End pad  RMS dB  Peak dB  Noise dB  Quietest at  With no gain
+        one.raw  10:03.000   0:00.500  0:00.000   -5.82    -5.82    -28.10     0:00.500  RMS too high, noise too high
 
         No gain in whole tenths of a decibel meets every limit. These conflict:
 
@@ -430,8 +431,8 @@ test "padding that's shorter than the window is skipped too" with scenarios {
     write_file("tail.raw", runs(8, [(4, 3), (2400, 35), (1, 2), (3, 1), (3, 0)]))
     expect check_8_bit("--skip-padding tail.raw", min_rms: -10) == CommandResult {
       stdout: """
-        Chapter     Length  RMS dB  Peak dB  Noise dB  Quietest at  With no gain
-        tail.raw  5:01.375  -11.21   -11.19    -39.65     5:00.500  RMS too low
+        Chapter     Length  Start pad   End pad  RMS dB  Peak dB  Noise dB  Quietest at  With no gain
+        tail.raw  5:01.375   0:00.000  0:00.375  -11.21   -11.19    -39.65     5:00.500  RMS too low
 
         Recommended gain: +2.9 dB
         Every chapter meets every limit at any gain from +1.3 dB to +4.6 dB.
@@ -458,9 +459,9 @@ test "the quietest stretch may begin where the padding ends, and a tie goes to t
     write_file("bare.raw", runs(8, [(4, 50), (4, 1), (4, 50)]))
     expect check_8_bit("--skip-padding ends.raw bare.raw") == CommandResult {
       stdout: """
-        Chapter     Length  RMS dB  Peak dB  Noise dB  Quietest at  With no gain
-        ends.raw  5:26.875   -8.11    -8.10    -45.09     0:00.125  passes
-        bare.raw  0:01.500   -9.86    -8.10    -42.08     0:00.500  passes
+        Chapter     Length  Start pad   End pad  RMS dB  Peak dB  Noise dB  Quietest at  With no gain
+        ends.raw  5:26.875   0:00.125  0:00.250   -8.11    -8.10    -45.09     0:00.125  passes
+        bare.raw  0:01.500   0:00.000  0:00.000   -9.86    -8.10    -42.08     0:00.500  passes
 
         Recommended gain: 0.0 dB (no change)
         Every chapter meets every limit at any gain from -2.1 dB to +2.1 dB.
@@ -475,8 +476,8 @@ test "zeros between sounds aren't padding" with scenarios {
     write_file("gap.raw", runs(8, [(4, 0), (8, 50), (4, 0), (4164, 50)]))
     expect check_8_bit("--skip-padding gap.raw") == CommandResult {
       stdout: """
-        Chapter    Length  RMS dB  Peak dB  Noise dB  Quietest at  With no gain
-        gap.raw  8:42.500   -8.10    -8.10      -inf     0:01.500  passes
+        Chapter    Length  Start pad   End pad  RMS dB  Peak dB  Noise dB  Quietest at  With no gain
+        gap.raw  8:42.500   0:00.500  0:00.000   -8.10    -8.10      -inf     0:01.500  passes
         A noise floor of -inf is pure silence. It passes, but says nothing of the room's noise.
 
         Recommended gain: 0.0 dB (no change)
@@ -494,9 +495,9 @@ test "each channel has its own padding" with scenarios {
     write_file("two.wav", stereo(left, right))
     expect check_wav("--skip-padding two.wav") == CommandResult {
       stdout: """
-        Chapter            Length  RMS dB  Peak dB  Noise dB  Quietest at  With no gain
-        two.wav (left)   3:04.250  -12.02   -12.01    -64.29     0:00.250  RMS too high
-        two.wav (right)  3:04.250  -12.02   -12.01    -60.77     3:03.625  RMS too high
+        Chapter            Length  Start pad   End pad  RMS dB  Peak dB  Noise dB  Quietest at  With no gain
+        two.wav (left)   3:04.250   0:00.250  0:00.000  -12.02   -12.01    -64.29     0:00.250  RMS too high
+        two.wav (right)  3:04.250   0:00.000  0:00.125  -12.02   -12.01    -60.77     3:03.625  RMS too high
 
         Recommended gain: -8.5 dB
         Every chapter meets every limit at any gain from -10.9 dB to -6.0 dB.
@@ -513,9 +514,9 @@ test "a channel of nothing but zeros has no padding, and is silent" with scenari
     expect check_8_bit("--skip-padding good.raw dead.raw") == CommandResult {
       exit_code: 1,
       stdout: """
-        Chapter     Length  RMS dB  Peak dB  Noise dB  Quietest at  With no gain
-        good.raw  0:01.500   -9.86    -8.10    -42.08     0:00.500  passes
-        dead.raw  0:01.000    -inf     -inf      -inf     0:00.000  RMS too low
+        Chapter     Length  Start pad   End pad  RMS dB  Peak dB  Noise dB  Quietest at  With no gain
+        good.raw  0:01.500   0:00.000  0:00.000   -9.86    -8.10    -42.08     0:00.500  passes
+        dead.raw  0:01.000   0:00.000  0:00.000    -inf     -inf      -inf     0:00.000  RMS too low
         A noise floor of -inf is pure silence. It passes, but says nothing of the room's noise.
 
         No gain in whole tenths of a decibel meets every limit. These conflict:
@@ -610,8 +611,8 @@ test "the RMS counts the padding even if it's skipped, since the file is deliver
     write_file("one.raw", runs(8, [(18, 0), (4, 50), (4, 1), (4, 50), (18, 0)]))
     expect check_8_bit("--skip-padding one.raw") == CommandResult {
       stdout: """
-        Chapter    Length  RMS dB  Peak dB  Noise dB  Quietest at  With no gain
-        one.raw  0:06.000  -15.88    -8.10    -42.08     0:02.750  RMS too low
+        Chapter    Length  Start pad   End pad  RMS dB  Peak dB  Noise dB  Quietest at  With no gain
+        one.raw  0:06.000   0:02.250  0:02.250  -15.88    -8.10    -42.08     0:02.750  RMS too low
 
         Recommended gain: +5.4 dB
         Every chapter meets every limit at any gain from +3.9 dB to +7.0 dB.

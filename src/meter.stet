@@ -19,9 +19,17 @@ pub spec fn zeros_in(samples: [Sample]) -> Int { samples.count(sample => sample 
 // `zeros` is how many of its samples are zero.
 pub data Stretch { start: Int, energy: i128, zeros: Int } where start >= 0 and energy >= 0
 
+// The number of samples that were skipped at each end.
+pub data Padding { at_start: Int = 0, at_end: Int = 0 } where at_start >= 0 and at_end >= 0
+
 // `peak` is the largest distance of a sample from zero.
-pub data Measurement { count: Int, energy: i128, peak: Int, quietest: Stretch }
-  where count >= 1 and energy >= 0 and peak >= 0
+pub data Measurement {
+  count: Int,
+  energy: i128,
+  peak: Int,
+  quietest: Stretch,
+  padding: Padding = Padding {},
+} where count >= 1 and energy >= 0 and peak >= 0
 
 pub spec fn is_peak(peak: Int, samples: [Sample]) -> Bool {
   (every sample in samples { -peak <= sample <= peak })
@@ -45,6 +53,12 @@ pub spec fn noise_end(samples: [Sample], skips_padding: Bool) -> Int {
 // The number of samples that noise is measured over.
 pub spec fn noise_length(samples: [Sample], skips_padding: Bool) -> Int {
   noise_end(samples, skips_padding) - noise_start(samples, skips_padding)
+}
+
+// Says that `padding` is just the samples that noise isn't measured over.
+pub spec fn is_skipped(padding: Padding, samples: [Sample], skips_padding: Bool) -> Bool {
+  padding.at_start == noise_start(samples, skips_padding)
+    and padding.at_end == samples.size - noise_end(samples, skips_padding)
 }
 
 // Says that the stretch at `start` has this energy and lies in `from..to`, and that none of its
@@ -88,6 +102,14 @@ pub proof fn no_padding_is_measured(start: Int, energy: Int, samples: [Sample], 
   }
 }
 
+// The padding that's reported has no sound in it, and leaves no padding out.
+pub proof fn padding_is_exact(padding: Padding, samples: [Sample]) {
+  require is_skipped(padding, samples, true)
+  claim every at in 0..samples.size {
+    is_padding(samples, at) == (at < padding.at_start or at >= samples.size - padding.at_end)
+  }
+}
+
 // This defines padding again, sample by sample, to check `noise_start` and `noise_end`.
 spec fn is_padding(samples: [Sample], at: Int) -> Bool {
   require 0 <= at < samples.size
@@ -114,6 +136,7 @@ pub spec fn measures(
       measurement.quietest.start, measurement.quietest.energy, samples, window, skips_padding,
     )
     and counts_zeros(measurement.quietest, samples, window)
+    and is_skipped(measurement.padding, samples, skips_padding)
 }
 
 pub type Meter {
@@ -127,9 +150,10 @@ pub type Meter {
   recent_zeros: Int = 0,
   quietest: Stretch? = none,  // If padding is skipped, this never starts in it, but may end in it.
 
-  // These two are for when padding is skipped. `quietest` ends in padding for as long as the energy
-  // is what it was before that stretch's last sample, and until then `fallback` takes its place.
-  energy_before_end: i128 = 0,
+  // These three are for when padding is skipped. The samples before `sound_start` are zeros, and so
+  // are those from `sound_end` on. While `quietest` ends in padding, `fallback` takes its place.
+  sound_start: Int = 0,
+  sound_end: Int = 0,
   fallback: Stretch? = none,
   pub readonly heard: ProofOnly<List<Sample>> = proof_only([]),
 }
@@ -148,14 +172,15 @@ pub type Meter {
     is_quietest_in(from, @count, stretch.start, stretch.energy, @heard, @window)
   }
   claim if @quietest is none { @fallback is none }
-  claim if @skips_padding and @quietest is some(stretch) {
-    @energy_before_end == energy_of(@heard[..stretch.start + @window - 1])
-      and if stretch.start + @window > noise_end(@heard, true) {
-        match @fallback {
-          none => noise_length(@heard, true) < @window
-          some(other) => is_quietest(other.start, other.energy, @heard, @window, true)
-        }
-      }
+  claim if @skips_padding and @peak == 0 { @sound_start == @count and @sound_end == 0 }
+  claim if @skips_padding and @peak > 0 {
+    @sound_start == noise_start(@heard, true) and @sound_end == noise_end(@heard, true)
+  }
+  claim if @skips_padding and @quietest is some(stretch) and stretch.start + @window > @sound_end {
+    match @fallback {
+      none => noise_length(@heard, true) < @window
+      some(other) => is_quietest(other.start, other.energy, @heard, @window, true)
+    }
   }
 
 pub fn Meter.new(window: Window, skips_padding: Bool) -> Meter {
@@ -174,9 +199,13 @@ pub inline fn Meter.add(edit self, sample: Sample) {
 
   @heard = proof_only(@heard + [sample])
   @count += 1
-  earlier_energy = @energy
   @energy += square(sample)
   @peak = max(@peak, Int(sample).abs())
+
+  if @skips_padding {
+    if @peak == 0 { @sound_start = @count }
+    @sound_end = max(@sound_end, @count * Int(sample != 0))
+  }
 
   if @recent.size == @window {
     oldest = @recent.pop_front() else panic("a window has at least one sample")
@@ -197,17 +226,9 @@ pub inline fn Meter.add(edit self, sample: Sample) {
   // Of equally quiet stretches, the first is kept.
   if @quietest is some(stretch) and stretch.energy <= @recent_energy { return }
 
-  // Few samples get this far, so looking for padding only here costs next to nothing.
   if @skips_padding {
-    starts_in_padding = @energy == @recent_energy and @recent[0] == 0
-    prove starts_in_padding == (@peak == 0 or @count - @window < noise_start(@heard, true)) by {
-      if @peak > 0 { padding_by_energy(@heard, @count - @window) } else { prove @energy == 0 }
-    }
-
-    if starts_in_padding { return }
-    proof end_by_energy(@heard, @quietest, @window)
-    if @energy > @energy_before_end { @fallback = @quietest }
-    @energy_before_end = earlier_energy
+    if @count - @window < @sound_start { return }
+    if @quietest is some(stretch) and stretch.start + @window <= @sound_end { @fallback = stretch }
   }
 
   @quietest = Stretch { start: @count - @window, energy: @recent_energy, zeros: @recent_zeros }
@@ -218,17 +239,19 @@ pub fn Meter.measurement(self) -> Measurement? {
   claim (result is none) == (noise_length(@heard, @skips_padding) < @window)
   claim if result is some(measurement) { measures(measurement, @heard, @window, @skips_padding) }
 
-  proof end_by_energy(@heard, @quietest, @window)
   if @count < @window { return none }
-  quietest = if @peak == 0 {
-    Stretch { start: 0, energy: 0, zeros: @window }  // Pure silence has no padding.
-  } else if @skips_padding and @energy == @energy_before_end {
-    try @fallback
-  } else {
-    try @quietest
+
+  // Pure silence has no padding.
+  var quietest = Stretch { start: 0, energy: 0, zeros: @window }, padding = Padding {}
+  if @peak > 0 {
+    quietest = try @quietest
+    if @skips_padding {
+      if quietest.start + @window > @sound_end { quietest = try @fallback }
+      padding = Padding { at_start: @sound_start, at_end: @count - @sound_end }
+    }
   }
 
-  Measurement { count: @count, energy: @energy, peak: @peak, quietest }
+  Measurement { count: @count, energy: @energy, peak: @peak, quietest, padding }
 }
 
 fn square(sample: Sample) -> Int { Int(sample) * sample }

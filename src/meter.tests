@@ -78,6 +78,7 @@ test "padding still counts toward everything but the quietest stretch" {
     energy: 25,
     peak: 4,
     quietest: Stretch { start: 2, energy: 25, zeros: 0 },
+    padding: Padding { at_start: 2, at_end: 1 },
   }
 }
 

@@ -10,10 +10,18 @@ import ./limits { Allowed, Gain, Limit, Limits, meets }
 import ./timing { clock_time }
 
 // Says that `text` is the measurements, a blank line and the verdict, and nothing else.
-pub spec fn is_report(text: [u8], names: [Text], book: [Chapter], limits: Limits) -> Bool {
+pub spec fn is_report(
+  text: [u8],
+  names: [Text],
+  book: [Chapter],
+  limits: Limits,
+  shows_padding: Bool,
+) -> Bool {
   opaque
   any measurements: Text {
-    any verdict: Text { joins(text, measurements, verdict, names, book, limits) }
+    any verdict: Text {
+      joins(text, measurements, verdict, names, book, limits, shows_padding)
+    }
   }
 }
 
@@ -24,10 +32,11 @@ pub spec fn joins(
   names: [Text],
   book: [Chapter],
   limits: Limits,
+  shows_padding: Bool,
 ) -> Bool {
   opaque
   text == measurements.bytes + "\n".bytes + verdict.bytes
-    and is_measurement_table(measurements.bytes, names, book, limits)
+    and is_measurement_table(measurements.bytes, names, book, limits, shows_padding)
     and is_verdict(verdict.bytes, names, book, limits)
 }
 
@@ -38,14 +47,23 @@ pub spec fn is_measurement_table(
   names: [Text],
   book: [Chapter],
   limits: Limits,
+  shows_padding: Bool,
 ) -> Bool {
   any rows: List<List<Text>> {
-    are_chapter_rows(rows, names, book, limits)
+    are_chapter_rows(rows, names, book, limits, shows_padding)
       and text
-        == unicode.format_table(rows, [:left, :right, :right, :right, :right, :right]).bytes
+        == unicode.format_table(rows, alignments(shows_padding)).bytes
           + note_on_silence(book)
           + warning_lines(names, book)
   }
+}
+
+spec fn alignments(shows_padding: Bool) -> [unicode.Align] {
+  if shows_padding {
+    return [:left, :right, :right, :right, :right, :right, :right, :right]
+  }
+
+  [:left, :right, :right, :right, :right, :right]
 }
 
 pub spec fn are_chapter_rows(
@@ -53,16 +71,25 @@ pub spec fn are_chapter_rows(
   names: [Text],
   book: [Chapter],
   limits: Limits,
+  shows_padding: Bool,
 ) -> Bool {
   rows.size == 1 + book.size and book.size <= names.size and every index, measured in book {
-    is_chapter_row(rows[1 + index], names[index], measured, limits)
+    is_chapter_row(rows[1 + index], names[index], measured, limits, shows_padding)
   }
 }
 
 // The claims on `Limits.readings` say how its numbers relate to the true levels.
-pub spec fn is_chapter_row(row: [Text], name: Str, measured: Chapter, limits: Limits) -> Bool {
+pub spec fn is_chapter_row(
+  row: [Text],
+  name: Str,
+  measured: Chapter,
+  limits: Limits,
+  shows_padding: Bool,
+) -> Bool {
   readings = limits.readings(measured)
-  row is [title, length, rms, peak, noise, quietest_at, status]
+  row.size == (if shows_padding { 9 } else { 7 })
+    and row[..2] is [title, length]
+    and row[row.size - 5..] is [rms, peak, noise, quietest_at, status]
     and title == name
     and length == clock_time(measured.sample_count, measured.rate)
     and rms.bytes == level_words(readings.rms)
@@ -70,6 +97,10 @@ pub spec fn is_chapter_row(row: [Text], name: Str, measured: Chapter, limits: Li
     and noise.bytes == level_words(readings.noise)
     and quietest_at == clock_time(measured.quietest_start, measured.rate)
     and status.bytes == status_words(measured, limits)
+    and if shows_padding {
+      row[2] == clock_time(measured.padding.at_start, measured.rate)
+        and row[3] == clock_time(measured.padding.at_end, measured.rate)
+    }
 }
 
 spec fn level_words(level: Decibels?) -> [u8] {

@@ -12,32 +12,30 @@ import ./timing { clock_time }
 pub data Report { has_gain: Bool, text: Text }
 
 // `names` has the name of each chapter, in the same order.
-pub fn of(names: [Text], book: [Chapter], limits: Limits) -> Report {
+pub fn of(names: [Text], book: [Chapter], limits: Limits, shows_padding: Bool) -> Report {
   require names.size == book.size
   claim result.has_gain == gains.can_pass(book, limits)
-  claim promises.is_report(result.text.bytes, names, book, limits)
+  claim promises.is_report(result.text.bytes, names, book, limits, shows_padding)
 
-  levels = measurements(names, book, limits)
+  levels = measurements(names, book, limits, shows_padding)
   ending = verdict(names, book, limits)
   text = "{levels}\n{ending.text}"
-  prove promises.joins(text.bytes, levels, ending.text, names, book, limits)
+  prove promises.joins(text.bytes, levels, ending.text, names, book, limits, shows_padding)
   Report { ..ending, text }
 }
 
-fn measurements(names: [Text], book: [Chapter], limits: Limits) -> Text {
+fn measurements(names: [Text], book: [Chapter], limits: Limits, shows_padding: Bool) -> Text {
   require names.size == book.size
-  claim promises.is_measurement_table(result.bytes, names, book, limits)
+  claim promises.is_measurement_table(result.bytes, names, book, limits, shows_padding)
 
-  var rows: List<List<Text>> = [
-    ["Chapter", "Length", "RMS dB", "Peak dB", "Noise dB", "Quietest at", "With no gain"],
-  ]
+  var rows: List<List<Text>> = [headings(shows_padding)]
   for index, measured in book {
-    invariant promises.are_chapter_rows(rows, names, book[..index], limits)
+    invariant promises.are_chapter_rows(rows, names, book[..index], limits, shows_padding)
 
-    rows.push(chapter_row(names[index], measured, limits))
+    rows.push(chapter_row(names[index], measured, limits, shows_padding))
   }
 
-  var text = unicode.format_table(rows, [:left, :right, :right, :right, :right, :right])
+  var text = unicode.format_table(rows, alignments(shows_padding))
   if book.any(measured => measured.noise.rounded is none) {
     text.add(
       "A noise floor of -inf is pure silence. It passes, but says nothing of the room's noise.\n"
@@ -45,6 +43,19 @@ fn measurements(names: [Text], book: [Chapter], limits: Limits) -> Text {
   }
 
   text + warnings(names, book)
+}
+
+fn headings(shows_padding: Bool) -> List<Text> {
+  var row: List<Text> = ["Chapter", "Length"]
+  if shows_padding { row.append(["Start pad", "End pad"]) }
+  row + ["RMS dB", "Peak dB", "Noise dB", "Quietest at", "With no gain"]
+}
+
+// The times and levels are aligned right.
+fn alignments(shows_padding: Bool) -> List<unicode.Align> {
+  var columns: List<unicode.Align> = [:left, :right, :right, :right, :right, :right]
+  if shows_padding { columns.append([:right, :right]) }
+  columns
 }
 
 fn warnings(names: [Text], book: [Chapter]) -> Text {
@@ -65,13 +76,17 @@ fn warnings(names: [Text], book: [Chapter]) -> Text {
   text
 }
 
-fn chapter_row(name: Str, measured: Chapter, limits: Limits) -> List<Text> {
-  claim promises.is_chapter_row(result, name, measured, limits)
+fn chapter_row(name: Str, measured: Chapter, limits: Limits, shows_padding: Bool) -> List<Text> {
+  claim promises.is_chapter_row(result, name, measured, limits, shows_padding)
+
+  var row: List<Text> = [name, clock_time(measured.sample_count, measured.rate)]
+  if shows_padding {
+    row.push(clock_time(measured.padding.at_start, measured.rate))
+    row.push(clock_time(measured.padding.at_end, measured.rate))
+  }
 
   readings = limits.readings(measured)
-  [
-    name,
-    clock_time(measured.sample_count, measured.rate),
+  row + [
     reading_text(readings.rms),
     reading_text(readings.peak),
     reading_text(readings.noise),

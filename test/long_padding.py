@@ -31,9 +31,9 @@ row, _ = check(0.75)
 assert row == "one 0:22.500 -21.28 -20.77 -inf 0:00.000 passes", row
 
 row, short_memory = check(0.75, "--skip-padding")
-assert row == "one 0:22.500 -21.28 -20.77 -49.97 0:20.750 noise too high", row
+assert row == "one 0:22.500 0:00.750 0:00.750 -21.28 -20.77 -49.97 0:20.750 noise too high", row
 
 # Each half hour of padding is 159 MB.
 row, long_memory = check(1800, "--skip-padding")
-assert row == "one 60:21.000 -43.34 -20.77 -49.97 30:20.000 RMS too low, noise too high", row
+assert row == "one 60:21.000 30:00.000 30:00.000 -43.34 -20.77 -49.97 30:20.000 RMS too low, noise too high", row
 assert long_memory < short_memory + 10_000, (short_memory, long_memory)
