@@ -145,7 +145,8 @@ pub type Meter {
   pub readonly count: Int = 0,
   energy: i128 = 0,
   peak: Int = 0,
-  recent: Deque<Sample> = Deque(),
+  recent: List<Sample> = [],  // The latest window, as a ring that starts at `oldest_at`.
+  oldest_at: Int = 0,
   recent_energy: i128 = 0,
   recent_zeros: Int = 0,
   quietest: Stretch? = none,  // If padding is skipped, this never starts in it, but may end in it.
@@ -160,7 +161,10 @@ pub type Meter {
   claim @count == @heard.size and @energy == energy_of(@heard)
   claim @peak >= 0 and is_peak(@peak, @heard)
   claim @recent.size == min(@count, @window)
-  claim every i in 0..@recent.size { @recent[i] == @heard[@count - @recent.size + i] }
+  claim 0 <= @oldest_at < @window and @oldest_at <= @count - @recent.size
+  claim every i, sample in @recent {
+    sample == @heard[@count - @oldest_at + i - if i < @oldest_at { 0 } else { @recent.size }]
+  }
   claim @recent_energy == energy_of(@heard[@count - @recent.size..])
   claim @recent_zeros == zeros_in(@heard[@count - @recent.size..])
   claim if @quietest is some(stretch) { counts_zeros(stretch, @heard, @window) }
@@ -208,12 +212,14 @@ pub inline fn Meter.add(edit self, sample: Sample) {
   }
 
   if @recent.size == @window {
-    oldest = @recent.pop_front() else panic("a window has at least one sample")
+    oldest = replace(edit @recent[@oldest_at], sample)
+    @oldest_at = if @oldest_at + 1 == @window { 0 } else { @oldest_at + 1 }
     @recent_energy -= square(oldest)
     @recent_zeros -= Int(oldest == 0)
+  } else {
+    @recent.push(sample)
   }
 
-  @recent.push_back(sample)
   @recent_energy += square(sample)
   @recent_zeros += Int(sample == 0)  // An `if` here takes three times as long on dither.
   if @count < @window { return }
