@@ -350,6 +350,21 @@ test "a bad WAV stops the run, and its message has the word for its fault" with 
   })
 }
 
+fn no_signature(name: Str) -> CommandResult {
+  refusal("{name}: this WAV file is damaged: it has no WAV header. If it's raw audio, rename it")
+}
+
+test "a WAV whose header is still zeros is refused, and so is an empty one" with scenarios {
+  with_tool(() => {
+    speech = runs(16, [(4, 4096), (4, 12), (4, 4096)])
+    write_file("one.wav", Header {}.file(speech))
+    write_file("two.WAV", List.filled(44, u8(0)) + speech)
+    write_file("empty.wav", "")
+    expect check_wav("--rate 8 --bits 16 one.wav two.WAV") == no_signature("two.WAV")
+    expect check_wav("empty.wav") == no_signature("empty.wav")
+  })
+}
+
 test "a WAV has to agree with --rate and --bits, and a raw file needs both" with scenarios {
   with_tool(() => {
     speech = spoken(2048, 12, 6)
