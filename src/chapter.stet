@@ -220,6 +220,11 @@ pub fn read(path: Path, settings: Settings) -> Channels {
     }
   }
 
+  // A file that's named as a WAV is measured as one, or not at all.
+  claim if succeeds and formats.is_wav_name(path.display().bytes) {
+    last read_wav returned channels and identical(result, channels)
+  }
+
   // Nothing is read but a regular file, since a pipe whose writer died looks like one that ended.
   claim before io.Reader.fill(input, _) {
     file_details.open_regular_file(path) returned _ and input.name == path.display()

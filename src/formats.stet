@@ -36,6 +36,11 @@ pub spec fn format_of(contents: [u8]) -> Format? {
   none
 }
 
+// Says that `name` ends in .wav, in any mix of capitals.
+pub spec fn is_wav_name(name: [u8]) -> Bool {
+  name.size >= 4 and name[name.size - 4..] is ['.', 'w' | 'W', 'a' | 'A', 'v' | 'V']
+}
+
 // The number of bytes in the longest signature, which is Wave64's.
 pub const longest_signature = 28
 
