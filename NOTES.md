@@ -37,15 +37,18 @@
     are zero, but not all. A warning changes no level, time, verdict or exit code.
 17. With `--skip-padding`, and only then, each row shows exactly the padding that was skipped at each
     end of its channel, cut to milliseconds.
+18. If the name that I give ends in `.wav`, in any mix of capitals, the file is never measured as raw.
+    With no known signature, it's refused as `damaged`, even if it's empty.
 
 ## Other rules
 - Pure silence has the level `-inf`. It's under every ceiling, so a window of digital silence passes
   as a noise floor, and the report points that out. A wholly silent chapter can never reach the RMS
   range, and is listed as a conflict by itself.
-- A regular file that isn't a WAV is refused if it has a signature, lacks `--rate` or `--bits`, ends
-  partway through a sample, is shorter than the window, or has too little between its padding (rule 15),
-  and the first of those is the reason given. Any other that can be read is measured. The run stops at
-  the first refusal.
+- A regular file that isn't a WAV is refused if it has a signature, is named as a WAV (rule 18), lacks
+  `--rate` or `--bits`, ends partway through a sample, is shorter than the window, or has too little
+  between its padding (rule 15), and the first of those is the reason given. Any other that can be read
+  is measured. The run stops at the first refusal.
+- Under rule 18, a link goes by its own name, and not by that of the file that it leads to.
 - A WAV with several faults is refused for the first of these: it's RF64, BW64 or RIFX; it's
   incomplete; its `fmt ` or `data` chunk is missing, repeated or out of order; `fmt ` is too short; its
   encoding, depth or channels are unsupported; it's damaged in another way; it disagrees with `--rate`,

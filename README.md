@@ -104,7 +104,7 @@ for its padding.
 |-|-|
 | `incomplete` | The size after `RIFF` isn't the file's length less 8, or the chunks don't fill the file exactly. Copy or export it again. |
 | `unsupported` | It has another encoding (such as floating point), depth or number of channels, or it's RF64, BW64 or RIFX. |
-| `damaged` | There isn't just one `fmt ` chunk and, later, just one `data` chunk. Or `fmt ` is too short, the rate is zero, the block size isn't one sample for each channel, or the sound ends partway through a block. |
+| `damaged` | There isn't just one `fmt ` chunk and, later, just one `data` chunk. Or `fmt ` is too short, the rate is zero, the block size isn't one sample for each channel, or the sound ends partway through a block. Or it's named `.wav`, and has no known signature. |
 | `--rate` or `--bits` | It disagrees with that option. |
 
 ### Raw files
@@ -131,9 +131,13 @@ The match is exact, the first that matches counts, and the file's name plays no 
 | CAF | `caff` |
 | MP4 | any 4 bytes, then `ftyp` |
 
-Anything else is taken to be raw, even a WAV that's cut off inside its first 12 bytes. **An MP3 with
-no tag, and raw audio that's stereo, unsigned or big-endian, can't be recognized, and give false
-levels.**
+A file's name matters in just one case. If it has no known signature, and the name that you give ends in
+`.wav`, in any mix of capitals, it's refused as `damaged`, since it may be an unfinished WAV. Rename a
+raw chapter that has such a name.
+
+Anything else is taken to be raw, even a WAV by another name that's cut off inside its first 12 bytes.
+**An MP3 with no tag, and raw audio that's stereo, unsigned or big-endian, can't be recognized, and give
+false levels.**
 
 ## What's proved
 These hold for every book, and for the text that the command prints. Where they speak of a file's

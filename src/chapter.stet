@@ -42,6 +42,7 @@ pub table Missing | options: LogLine {
 pub type Unusable =
   | has_header(Format)
   | bad_wav(Fault)
+  | no_wav_header
   | other_rate(SampleRate)
   | other_depth(Depth)
   | needs(Missing)
@@ -52,6 +53,7 @@ pub type Unusable =
 pub table Unusable.message(self) -> LogLine {
   :has_header(format) => "this is {format.with_article} file, and its header would be measured as sound"
   :bad_wav(fault)     => "this WAV file is {fault.word}: {fault.detail}"
+  :no_wav_header      => "this WAV file is damaged: it has no WAV header. If it's raw audio, rename it"
   :other_rate(rate)   => "this WAV file's rate is {rate} Hz, which isn't what --rate says"
   :other_depth(depth) => "this WAV file's samples have {8 * depth.bytes} bits, which isn't what --bits says"
   :needs(missing)     => "this isn't a WAV file, and raw audio needs {missing.options}"
@@ -143,12 +145,13 @@ spec fn are_wav_channels(channels: [Chapter], contents: [u8], settings: Settings
     )
 }
 
-// Why a file with these contents can't be measured, or none if it can.
-pub spec fn problem_with(contents: [u8], settings: Settings) -> Unusable? {
+// Why a file with this name and contents can't be measured, or none if it can.
+pub spec fn problem_with(name: [u8], contents: [u8], settings: Settings) -> Unusable? {
   if formats.format_of(contents) is some(format) {
     return if format is :wav { problem_with_wav(contents, settings) } else { :has_header(format) }
   }
 
+  if formats.is_wav_name(name) { return :no_wav_header }
   match (settings.rate, settings.depth) {
     (some(rate), some(depth)) => problem_with_sound(contents, Encoding { depth }, rate, settings)
     (none, some(_)) => :needs(:rate)
@@ -213,7 +216,7 @@ pub fn read(path: Path, settings: Settings) -> Channels {
   // A file that can be read is refused just if it has a problem, and for that problem.
   claim every contents: List<u8> {
     if io.holds(path.display(), contents) {
-      fails io.Error or match problem_with(contents, settings) {
+      fails io.Error or match problem_with(path.display().bytes, contents, settings) {
         none => succeeds
         some(problem) => fails Unusable(problem)
       }
@@ -242,6 +245,7 @@ pub fn read(path: Path, settings: Settings) -> Channels {
   var input = file.reader()
   _ = input.fill(formats.longest_signature)
   match formats.detect(input.buffered()) {
+    none if formats.has_wav_extension(path.display()) => fail Unusable.no_wav_header
     none => read_raw(edit input, settings)
     some(:wav) => read_wav(file, settings)
     some(format) => fail Unusable.has_header(format)

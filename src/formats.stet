@@ -60,3 +60,9 @@ pub fn detect(start: [u8]) -> Format? {
     else => none
   }
 }
+
+pub fn has_wav_extension(name: [u8]) -> Bool {
+  claim result == is_wav_name(name)
+
+  name.last_items(4).equals_no_case_ascii(".wav")
+}

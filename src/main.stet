@@ -128,7 +128,7 @@ spec fn are_recordings_of(recordings: [Recording], files: [cli.File], settings: 
       and chapter.are_measured(recording.channels, settings)
       and every contents: List<u8> {
         if io.holds(files[index].path().display(), contents) {
-          chapter.problem_with(contents, settings) is none
+          chapter.problem_with(files[index].path().display().bytes, contents, settings) is none
             and chapter.are_channels_of(recording.channels, contents, settings)
         }
       }

@@ -210,14 +210,16 @@ fn spoken(speech: Int, noise: Int, pause_at: Int) -> List<u8> {
 
 fn check_wav(arguments: Str) -> CommandResult { run_command("{usual_limits} {arguments}") }
 
-test "a book may mix raw and WAV, whatever their names" with scenarios {
+test "a book may mix raw and WAV, but a raw chapter can't be named as a WAV" with scenarios {
   with_tool(() => {
+    write_file("one.pcm", spoken(2048, 12, 6))
     write_file("one.wav", spoken(2048, 12, 6))
     write_file("two.raw", Header {}.file(spoken(2048, 12, 6)))
-    expect check_wav("--rate 8 --bits 16 one.wav two.raw") == CommandResult {
+    expect check_wav("--rate 8 --bits 16 one.wav two.raw") == no_signature("one.wav")
+    expect check_wav("--rate 8 --bits 16 one.pcm two.raw") == CommandResult {
       stdout: """
         Chapter    Length  RMS dB  Peak dB  Noise dB  Quietest at  With no gain
-        one.wav  0:02.000  -25.33   -24.08    -68.73     0:00.750  RMS too low
+        one.pcm  0:02.000  -25.33   -24.08    -68.73     0:00.750  RMS too low
         two.raw  0:02.000  -25.33   -24.08    -68.73     0:00.750  RMS too low
 
         Recommended gain: +4.8 dB
@@ -362,6 +364,41 @@ test "a WAV whose header is still zeros is refused, and so is an empty one" with
     write_file("empty.wav", "")
     expect check_wav("--rate 8 --bits 16 one.wav two.WAV") == no_signature("two.WAV")
     expect check_wav("empty.wav") == no_signature("empty.wav")
+  })
+}
+
+test "a WAV's name, in any capitals, replaces every refusal of raw audio" with scenarios {
+  name = each("", "a/b.raw") + "." + each("w", "W") + each("a", "A") + each("v", "V")
+  with_tool(() => {
+    for contents in [copy "RIFF....WAV".bytes, runs(16, [(1, 9)]), runs(16, [(9, 0), (1, 9)])] {
+      write_file(name, contents)
+      for options in ["", "--rate 8", "--rate 8 --bits 16 --skip-padding"] {
+        expect check_wav("{name} {options}") == no_signature(name)
+      }
+    }
+  })
+}
+
+test "only the end of the name that's given counts, and only if there's no signature"
+    with scenarios {
+  with_tool(() => {
+    for name in ["wav", "onewav", "one.wave", "one.wav.raw", "book.wav/one"] {
+      write_chapter(name, speech: 3000, peak: 12_000, noise: 10)
+      expect check(name).exit_code == 0
+    }
+
+    write_chapter("raw.wav", speech: 3000, peak: 12_000, noise: 10)
+    file_details.make_symlink("raw.wav", "link")
+    file_details.make_symlink("onewav", "link.wav")
+    expect check("link").exit_code == 0
+    expect check("link.wav") == no_signature("link.wav")
+
+    write_file("flac.wav", "fLaC")
+    file_details.make_pipe("pipe.wav", 0o600)
+    expect check("flac.wav") == other_format("flac.wav", "a FLAC")
+    expect check("pipe.wav") == not_regular("pipe.wav")
+    expect check("book.wav") == refusal("book.wav: it's a folder")
+    expect check("missing.wav") == refusal("missing.wav: no such file or folder")
   })
 }
 
