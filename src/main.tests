@@ -1050,6 +1050,49 @@ test "a wrong limit is refused, and never rounded" with scenarios {
   })
 }
 
+test "a second limit doesn't replace the first" with scenarios {
+  with_tool(() => {
+    write_file("one.wav", Header {}.file(runs(16, [(4, 4096), (4, 104), (4, 4096)])))
+    expect check_wav("one.wav").exit_code == 1
+    expect check_wav("--max-noise -45 one.wav") == misuse("--max-noise was given twice")
+  })
+}
+
+test "no option that takes a value may be given twice, even with the same value" with scenarios {
+  words = "{format} {usual_limits} --window 500ms".words().map(word => copy word)
+  with_tool(() => {
+    write_chapter("one", speech: 3000, peak: 12_000, noise: 10)
+    for at in 0..words.size by 2 {
+      for joint in [" ", "="] {
+        expect check("--window 500ms one {words[at]}{joint}{words[at + 1]}")
+          == misuse("{words[at]} was given twice")
+      }
+    }
+  })
+}
+
+test "--skip-padding or a file may be repeated" with scenarios {
+  with_tool(() => {
+    speech = runs(16, [(4, 4096), (4, 12), (4, 4096)])
+    write_file("one.wav.raw", speech)
+    write_file("two.raw", Header {}.file(speech))
+    expect verdict(check_wav("two.raw two.raw")) == verdict(check_wav("two.raw"))
+
+    options = "--rate 8 --bits 16 --skip-padding --skip-padding"
+    expect check_wav("{options} one.wav.raw two.raw") == CommandResult {
+      stdout: """
+        Chapter        Length  Start pad   End pad  RMS dB  Peak dB  Noise dB  Quietest at  With no gain
+        one.wav.raw  0:01.500   0:00.000  0:00.000  -19.82   -18.06    -68.73     0:00.500  passes
+        two.raw      0:01.500   0:00.000  0:00.000  -19.82   -18.06    -68.73     0:00.500  passes
+
+        Recommended gain: 0.0 dB (no change)
+        Every chapter meets every limit at any gain from -3.1 dB to +1.8 dB.
+
+        """,
+    }
+  })
+}
+
 // A take is 43 samples: speech, one peak, and a pause that may start anywhere. About one in
 // sixteen is blank instead. Padding replaces up to 21 samples at each end, and any of the pause's
 // nine samples may be muted.
