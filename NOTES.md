@@ -39,6 +39,8 @@
     end of its channel, cut to milliseconds.
 18. If the name that I give ends in `.wav`, in any mix of capitals, the file is never measured as raw.
     With no known signature, it's refused as `damaged`, even if it's empty.
+19. An option that takes a value is refused if it's given twice, even with the same value.
+    `--skip-padding` and files may be repeated.
 
 ## Other rules
 - Pure silence has the level `-inf`. It's under every ceiling, so a window of digital silence passes

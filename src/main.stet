@@ -211,7 +211,7 @@ fn main() -> u8 {
     }
   }
 
-  options = cli.read<Options>(program) catch e { return cli.report(e) }
+  options = cli.read<Options>(program, reject_repeats: true) catch e { return cli.report(e) }
   var depth: Depth? = none
   if options.bits is some(bits) {
     depth = Depth.of_bits(bits) else return refuse("--bits must be 8, 16, 24 or 32")
