@@ -1,10 +1,7 @@
 # Notes
 
 ## Open questions
-- Should `--skip-padding` leave the padding out of the RMS too? The ticket says to "skip the padding",
-  but only gives a rule for the noise floor, and its cases pass either way. The RMS still counts the
-  padding, by rule 5. The file is delivered with it, so a gain that was judged without it could leave
-  the RMS too low, and break rule 1.
+None.
 
 ## Rules that must always hold
 1. If I apply the recommended gain exactly, every channel of every chapter meets every limit.

@@ -47,6 +47,8 @@ Each "or higher" line conflicts with at least one "or lower" line, and the rever
   peak and the noise floor have to be under their ceilings.
 - The noise floor is the RMS of the quietest 500 ms. For another length, add `--window 2s`. If
   your editor pads its exports with digital silence, add `--skip-padding`.
+- A publisher's meter may disagree. The peak is that of the samples, and not a true peak, which can be
+  higher between them. A constant offset counts toward every level, including the noise floor.
 - An option that takes a value is refused if you give it twice, even with the same value.
 - A book that already passes gets no change. Any other gets the middle of the gains that pass.
 - A gain is judged as an exact multiplication. Your editor will round or dither the samples, so check
