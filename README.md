@@ -167,13 +167,18 @@ contents, they suppose that it doesn't change while it's read. Each channel coun
   once, with the gain that it needs.
 - A printed level is within 0.01 dB of the true one, and on the same side of its limits. A row has its
   own chapter's name and times, and names just the limits that the chapter breaks with no gain.
+- A channel gets a warning just if more than half of the samples in its reported quietest stretch are
+  zero, but not all. The warnings come in row order, between any note on `-inf` and the blank line.
+- A row shows its channel's padding just with `--skip-padding`, and that's exactly what the noise floor
+  skipped at each end, cut to milliseconds.
 
 **Refusals and exit codes**
 - A chapter is only measured if it was opened as a regular file.
 - A WAV is refused if it has a fault that's listed under "WAV files". So a good WAV is refused if it's
   later added to, or cut short anywhere after its first 12 bytes.
-- Any other file is refused if it has a signature that's listed under "Other formats", lacks `--rate`
-  or `--bits`, or ends partway through a sample.
+- Any other file is refused if it has a signature that's listed under "Other formats", has a name that
+  ends in `.wav`, lacks `--rate` or `--bits`, or ends partway through a sample. So a file that's named as
+  a WAV is never measured as raw.
 - Either kind is refused if it's shorter than the window or, with `--skip-padding`, has less than a
   window between a channel's padding.
 - Otherwise a regular file that can be read is only refused by the check for changes, which every file
@@ -195,7 +200,7 @@ The claims on `main` tie these together. src/promises.stet says what the report'
   hide a noisy room with no warning.
 - They take a gain to be an exact multiplication, without your editor's rounding or dither.
 - They start from the options as Stet's library parses them, and from the bytes that it reads. They
-  take its word for which files are regular.
+  take its word for which files are regular, and for how a file's name is spelled.
 - They end at the cells of each table, and take the library's word for laying those out and for
   spelling a decimal number.
 - They compare levels by a whole-number form of the decibel formula, `excess` in src/decibels.stet.
@@ -203,7 +208,8 @@ The claims on `main` tie these together. src/promises.stet says what the report'
   a failed check or a lack of memory stops the run.
 
 ### Only tested
-- Parsing the command line, its defaults, and the exit code when it's rejected.
+- Parsing the command line, its defaults, that an option with a value can't be given twice, and the exit
+  code when it's rejected.
 - That the check for changes refuses a file that has changed, and passes one that hasn't.
 - That pipes, devices and sockets are refused at once and left unread, and that links are followed.
 - The messages on standard error, which say why a file was refused, and that the first bad file is the
