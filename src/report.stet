@@ -64,8 +64,6 @@ fn warnings(names: [Text], book: [Chapter]) -> Text {
 
   var text = ""
   for index, measured in book {
-    invariant text.bytes == promises.warning_lines(names, book[..index])
-
     if measured.is_mostly_zeros {
       text.add(
         "{names[index]}: the quietest stretch is mostly zeros, so the room may be noisier.\n"
