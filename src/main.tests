@@ -85,6 +85,89 @@ test "a single gain is enough" with scenarios {
   })
 }
 
+test "a limit may have a decimal place, and leave just one gain" with scenarios {
+  with_tool(() => {
+    write_file("one.wav", Header {}.file(runs(16, [(4, 4096), (4, 46), (4, 4096)])))
+    limits = "--min-rms -23 --max-rms -18 --max-peak -3 --max-noise -60.1"
+    expect run_command("{limits} one.wav") == CommandResult {
+      stdout: """
+        Chapter    Length  RMS dB  Peak dB  Noise dB  Quietest at  With no gain
+        one.wav  0:01.500  -19.82   -18.06    -57.05     0:00.500  noise too high
+
+        Recommended gain: -3.1 dB
+        Every chapter meets every limit at that gain, and at no other.
+
+        """,
+    }
+  })
+}
+
+test "an RMS that's exactly at its limits passes, but a peak at its ceiling fails" with scenarios {
+  with_tool(() => {
+    write_file("one.raw", runs(8, [(1, 127), (9, 0)]))
+    options = "--rate 8 --bits 8 --min-rms -10 --max-rms -10 --max-peak 0 --max-noise -35"
+    expect run_command("{options} one.raw") == CommandResult {
+      exit_code: 1,
+      stdout: """
+        Chapter    Length  RMS dB  Peak dB  Noise dB  Quietest at  With no gain
+        one.raw  0:01.250  -10.00     0.00      -inf     0:00.125  peak too high
+        A noise floor of -inf is pure silence. It passes, but says nothing of the room's noise.
+
+        No gain in whole tenths of a decibel meets every limit. These conflict:
+
+        Chapter  Limit                   Gain needed
+        one.raw  RMS at least -10.00 dB  0.0 dB or higher
+        one.raw  peak under 0.00 dB      -0.1 dB or lower
+
+        """,
+    }
+  })
+}
+
+test "a level isn't rounded up to a limit that it's under" with scenarios {
+  with_tool(() => {
+    // The RMS is -19.822 dB, and the peak is -18.062 dB.
+    write_file("one.raw", runs(16, [(4, 4096), (4, 12), (4, 4096)]))
+    options = "--rate 8 --bits 16 --min-rms -19.82 --max-rms -18 --max-peak -18.06 --max-noise -60"
+    expect run_command("{options} one.raw") == CommandResult {
+      exit_code: 1,
+      stdout: """
+        Chapter    Length  RMS dB  Peak dB  Noise dB  Quietest at  With no gain
+        one.raw  0:01.500  -19.83   -18.07    -68.73     0:00.500  RMS too low
+
+        No gain in whole tenths of a decibel meets every limit. These conflict:
+
+        Chapter  Limit                   Gain needed
+        one.raw  RMS at least -19.82 dB  +0.1 dB or higher
+        one.raw  peak under -18.06 dB    0.0 dB or lower
+
+        """,
+    }
+  })
+}
+
+test "the two ends of the RMS range conflict if no whole tenth reaches between them"
+    with scenarios {
+  with_tool(() => {
+    write_file("one.wav", Header {}.file(runs(16, [(4, 4096), (4, 12), (4, 4096)])))
+    limits = "--min-rms -18.81 --max-rms -18.73 --max-peak -3 --max-noise -60"
+    expect run_command("{limits} one.wav") == CommandResult {
+      exit_code: 1,
+      stdout: """
+        Chapter    Length  RMS dB  Peak dB  Noise dB  Quietest at  With no gain
+        one.wav  0:01.500  -19.82   -18.06    -68.73     0:00.500  RMS too low
+
+        No gain in whole tenths of a decibel meets every limit. These conflict:
+
+        Chapter  Limit                   Gain needed
+        one.wav  RMS at least -18.81 dB  +1.1 dB or higher
+        one.wav  RMS at most -18.73 dB   +1.0 dB or lower
+
+        """,
+    }
+  })
+}
+
 test "a conflict names its chapters and limits, worst first" with scenarios {
   with_tool(() => {
     write_chapter("soft", speech: 2000, peak: 7000, noise: 10)
@@ -282,6 +365,26 @@ test "each WAV has its own rate and depth" with scenarios {
   })
 }
 
+test "the window is rounded up to whole samples at each WAV's own rate" with scenarios {
+  with_tool(() => {
+    // The window is two samples at 6 Hz, and three at 8 Hz.
+    pauses = runs(16, [(3, 4096), (2, 10), (1, 40), (3, 4096), (3, 20), (4, 4096)])
+    write_file("six.wav", Header { rate: 6 }.file(pauses))
+    write_file("eight.wav", Header { rate: 8 }.file(pauses))
+    expect check_wav("--window 300ms six.wav eight.wav") == CommandResult {
+      stdout: """
+        Chapter      Length  RMS dB  Peak dB  Noise dB  Quietest at  With no gain
+        six.wav    0:02.666  -20.10   -18.06    -70.31     0:00.500  passes
+        eight.wav  0:02.000  -20.10   -18.06    -64.29     0:01.125  passes
+
+        Recommended gain: 0.0 dB (no change)
+        Every chapter meets every limit at any gain from -2.8 dB to +2.1 dB.
+
+        """,
+    }
+  })
+}
+
 fn stereo(left: [u8], right: [u8]) -> List<u8> {
   blocks =
     List.filled_by(left.size / 2, i => concat([left[2 * i..2 * i + 2], right[2 * i..2 * i + 2]]))
@@ -352,6 +455,22 @@ test "a bad WAV stops the run, and its message has the word for its fault" with 
   })
 }
 
+test "a file with several faults is refused for the first" with scenarios {
+  with_tool(() => {
+    // This is also shorter than the window.
+    write_file("odd.raw", "abc")
+    expect check_wav("--rate 8 --bits 16 odd.raw")
+      == refusal("odd.raw: the file ends partway through a sample. Is --bits right?")
+
+    // This is also in floating point.
+    data_chunk = chunk("data", runs(16, [(4, 4096), (4, 12), (4, 4096)]))
+    write_file("one.wav", riff(data_chunk + Header { format: 3, bits: 32 }.chunk()))
+    expect check_wav("one.wav") == refusal(
+      "one.wav: this WAV file is damaged: it needs just one fmt chunk and, later, just one data chunk"
+    )
+  })
+}
+
 fn no_signature(name: Str) -> CommandResult {
   refusal("{name}: this WAV file is damaged: it has no WAV header. If it's raw audio, rename it")
 }
@@ -418,6 +537,16 @@ test "a WAV has to agree with --rate and --bits, and a raw file needs both" with
       each(("", "--rate and --bits"), ("--bits 16", "--rate"), ("--rate 8", "--bits"))
     expect check_wav("one.wav raw {given}")
       == refusal("raw: this isn't a WAV file, and raw audio needs {missing}")
+  })
+}
+
+test "a raw chapter doesn't take its depth from a WAV" with scenarios {
+  with_tool(() => {
+    speech = runs(16, [(4, 4096), (4, 12), (4, 4096)])
+    write_file("one.wav", Header {}.file(speech))
+    write_file("two.raw", speech)
+    expect check_wav("--rate 8 one.wav two.raw")
+      == refusal("two.raw: this isn't a WAV file, and raw audio needs --bits")
   })
 }
 
