@@ -1,10 +1,13 @@
 import cli
 import io
-import ./chapter { Channels, Chapter, Settings }
+import ./audio_file
+import ./chapter { Chapter }
 import ./gains
 import ./limits { Gain, Limits, Threshold }
+import ./measuring { Channels, Settings }
 import ./pcm { Depth }
 import ./promises
+import ./refusals
 import ./report
 import ./timing { SampleRate }
 import ./version { Version }
@@ -125,11 +128,11 @@ pub proof fn no_channel_is_left_out(
 spec fn are_recordings_of(recordings: [Recording], files: [cli.File], settings: Settings) -> Bool {
   recordings.size == files.size and every index, recording in recordings {
     recording.name == "{files[index]}"
-      and chapter.are_measured(recording.channels, settings)
+      and measuring.are_measured(recording.channels, settings)
       and every contents: List<u8> {
         if io.holds(files[index].path().display(), contents) {
-          chapter.problem_with(files[index].path().display().bytes, contents, settings) is none
-            and chapter.are_channels_of(recording.channels, contents, settings)
+          audio_file.problem_with(files[index].path().display().bytes, contents, settings) is none
+            and audio_file.are_channels_of(recording.channels, contents, settings)
         }
       }
   }
@@ -161,7 +164,7 @@ spec fn is_answer(text: [u8], has_gain: Bool, options: Options) -> Bool {
 }
 
 spec fn was_file_refused() -> Bool {
-  chapter.read failed _ or version.of failed _ or version.confirm failed _
+  audio_file.read failed _ or version.of failed _ or version.confirm failed _
 }
 
 spec fn exit_code_owed() -> Int {
@@ -203,7 +206,7 @@ fn main() -> u8 {
       or any cli.read<Options>(_, _, _, _, _) returned options { not has_valid_format(options) }
   }
 
-  claim before chapter.read(path, settings) {
+  claim before audio_file.read(path, settings) {
     any cli.read<Options>(_, _, _, _, _) returned options {
       has_valid_format(options)
         and asks_for(options, settings)
@@ -248,7 +251,7 @@ fn read_book(files: [cli.File], settings: Settings) -> List<Recording>? {
   claim if result is some(recordings) { are_recordings_of(recordings, files, settings) }
 
   // Each file's version is noted before it's read, and confirmed once all the reading is over.
-  claim before chapter.read(path, _) {
+  claim before audio_file.read(path, _) {
     version.of(path) returned _ and version.confirm never called
   }
 
@@ -263,10 +266,13 @@ fn read_book(files: [cli.File], settings: Settings) -> List<Recording>? {
 
     {
       versions.push(version.of(file.path()))
-      recordings.push(Recording { name: "{file}", channels: chapter.read(file.path(), settings) })
+      recordings.push(Recording {
+        name: "{file}",
+        channels: audio_file.read(file.path(), settings),
+      })
     } catch e {
       match e {
-        chapter.Unusable(problem) => Log.line("levelcheck: {file}: {problem.message()}")
+        refusals.Unusable(problem) => Log.line("levelcheck: {file}: {problem.message()}")
         io.Error { reason: :not_file, .. } => Log.line(
           "levelcheck: {file}: this is not a regular file. Save the chapter to a file first"
         )

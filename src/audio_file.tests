@@ -1,5 +1,8 @@
 import random
 import system { FakeDisk }
+import ./decibels { Ratio }
+import ./meter { Window }
+import ./pcm { Depth }
 import ./wav_files { Header, chunk, riff }
 
 with Fs, Disk, FileInfo, FileControl = FakeDisk.new()
@@ -86,7 +89,7 @@ test "the 64-bit and big-endian forms of WAV are refused too" {
 }
 
 // Every signature, with a dot for each byte that may be anything.
-const signatures: List<(Text, Format)> = [
+const signatures: List<(Text, formats.Format)> = [
   ("RIFF....WAVE", :wav),
   ("RF64....WAVE", :wav),
   ("BW64....WAVE", :wav),
