@@ -53,8 +53,8 @@ spec fn problem_with_wav(contents: [u8], settings: Settings) -> Unusable? {
   if settings.rate is not none and settings.rate != layout.rate { return :other_rate(layout.rate) }
   depth = layout.encoding.depth
   if settings.depth is not none and settings.depth != depth { return :other_depth(depth) }
-  sound = contents[layout.start..layout.start + layout.size]
-  problem_with_sound(sound, layout.encoding, layout.rate, settings)
+  bytes = contents[layout.start..layout.start + layout.size]
+  problem_with_sound(bytes, layout.encoding, layout.rate, settings)
 }
 
 pub fn read(path: Path, settings: Settings) -> Channels {

@@ -1,7 +1,9 @@
 // A measured channel of sound, which is what the limits judge and the report shows.
 
 import ./decibels { Level, Ratio }
-import ./meter { Measurement, Meter, Padding }
+import ./meter {
+  Measurement, Meter, Padding, energy_of, is_peak, is_quietest, is_skipped, noise_length, zeros_in,
+}
 import ./pcm { Depth, Sample }
 import ./timing { SampleRate }
 
@@ -24,20 +26,20 @@ pub spec fn is_rms(level: Level, energy: Int, count: Int, depth: Depth) -> Bool 
 }
 
 spec fn are_mostly_zeros(samples: [Sample]) -> Bool {
-  2 * meter.zeros_in(samples) > samples.size and any sample in samples { sample != 0 }
+  2 * zeros_in(samples) > samples.size and any sample in samples { sample != 0 }
 }
 
 // Says that the chapter's levels are those of its samples.
 pub spec fn is_measured(chapter: Chapter, depth: Depth, window: Int, skips_padding: Bool) -> Bool {
   samples = chapter.samples
   chapter.sample_count == samples.size
-    and meter.is_skipped(chapter.padding, samples, skips_padding)
-    and is_rms(chapter.rms, meter.energy_of(samples), samples.size, depth)
+    and is_skipped(chapter.padding, samples, skips_padding)
+    and is_rms(chapter.rms, energy_of(samples), samples.size, depth)
     and (any peak: Int {
-      peak >= 0 and meter.is_peak(peak, samples) and is_rms(chapter.peak, peak * peak, 1, depth)
+      peak >= 0 and is_peak(peak, samples) and is_rms(chapter.peak, peak * peak, 1, depth)
     })
     and is_rms(chapter.noise, chapter.noise.ratio.energy, window, depth)
-    and meter.is_quietest(
+    and is_quietest(
       chapter.quietest_start, chapter.noise.ratio.energy, samples, window, skips_padding,
     )
     and chapter.is_mostly_zeros
@@ -45,25 +47,25 @@ pub spec fn is_measured(chapter: Chapter, depth: Depth, window: Int, skips_paddi
 }
 
 // Returns none if the samples, less any padding that's skipped, don't fill a window.
-pub fn from_meter(sound: Meter, depth: Depth, rate: SampleRate) -> Chapter? {
-  claim (result is none) == (meter.noise_length(sound.heard, sound.skips_padding) < sound.window)
+pub fn Chapter.from_meter(meter: Meter, depth: Depth, rate: SampleRate) -> Chapter? {
+  claim (result is none) == (noise_length(meter.heard, meter.skips_padding) < meter.window)
   claim if result is some(chapter) {
-    chapter.samples == sound.heard
+    chapter.samples == meter.heard
       and chapter.rate == rate
-      and is_measured(chapter, depth, sound.window, sound.skips_padding)
+      and is_measured(chapter, depth, meter.window, meter.skips_padding)
   }
 
-  Measurement { count, energy, peak, quietest, padding } = try sound.measurement()
+  Measurement { count, energy, peak, quietest, padding } = try meter.measurement()
   Chapter {
     rms: rms_level(energy, count, depth),
     peak: rms_level(i128(peak) * peak, 1, depth),
-    noise: rms_level(quietest.energy, sound.window, depth),
+    noise: rms_level(quietest.energy, meter.window, depth),
     rate,
     sample_count: count,
     padding,
     quietest_start: quietest.start,
-    is_mostly_zeros: sound.window / 2 < quietest.zeros < sound.window,
-    samples: sound.heard,
+    is_mostly_zeros: meter.window / 2 < quietest.zeros < meter.window,
+    samples: meter.heard,
   }
 }
 

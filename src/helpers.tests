@@ -7,7 +7,7 @@ pub const usual_limits = Limits { min_rms: -23, max_rms: -18, max_peak: -3, max_
 
 // Measures 16-bit samples, with a window of one sample.
 pub fn chapter_of(samples: [Sample]) -> Chapter {
-  var sound = Meter(1, skips_padding: false)
-  for sample in samples { sound.add(sample) }
-  chapter.from_meter(sound, :bits_16, 44_100) else panic("a test's chapter has samples")
+  var meter = Meter(1, skips_padding: false)
+  for sample in samples { meter.add(sample) }
+  Chapter.from_meter(meter, :bits_16, 44_100) else panic("a test's chapter has samples")
 }

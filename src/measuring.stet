@@ -1,9 +1,11 @@
 // Reads sound whose rate and encoding are known, and makes a chapter of each channel.
 
+part proofs/measuring
+
 import io
 import ./chapter { Chapter, is_measured }
-import ./decoding { add_blocks, have_heard }
-import ./meter { Meter, Window }
+import ./decoding { add_blocks, have_also_heard, have_heard }
+import ./meter { Meter, Window, noise_length }
 import ./pcm { Depth, Encoding, Sample }
 import ./refusals { Unusable }
 import ./timing { SampleRate }
@@ -81,7 +83,7 @@ spec fn is_too_padded(bytes: [u8], encoding: Encoding, rate: SampleRate, length:
   any channel in 0..encoding.channels {
     any samples: List<Sample> {
       pcm.encodes(bytes, encoding, channel, samples)
-        and is_shorter(meter.noise_length(samples, true), rate, length)
+        and is_shorter(noise_length(samples, true), rate, length)
     }
   }
 }
@@ -112,51 +114,21 @@ pub fn measure(
   var meters = List.filled_by(encoding.channels, _ => Meter(window, settings.skips_padding))
   while input.fill(encoding.block_size()) >= encoding.block_size() {
     invariant input.name == old input.name and input.end == old input.end
-    invariant (input.position() - start) % encoding.block_size() == 0
-    invariant meters.size == encoding.channels and every sound in meters {
-      sound.window == window and sound.skips_padding == settings.skips_padding
-    }
-
-    invariant every contents: List<u8> {
-      if io.holds(input.name, contents) and start <= min(contents.size, input.end) {
-        start <= input.position() <= min(contents.size, input.end)
-          and have_heard(meters, contents[start..input.position()], encoding)
-      }
-    }
+    invariant are_set_up(meters, encoding, window, settings)
+    invariant have_kept_up(meters, input, start, encoding)
 
     used = input.buffered().size - input.buffered().size % encoding.block_size()
     spec earlier = meters
     add_blocks(edit meters, input.buffered()[..used], encoding)
-    prove every contents: List<u8> {
-      if io.holds(input.name, contents) and start <= min(contents.size, input.end) {
-        input.position() + used <= min(contents.size, input.end)
-          and have_heard(meters, contents[start..input.position() + used], encoding)
-      }
-    } by {
-      prove contents[start..input.position() + used][input.position() - start..]
-        == input.buffered()[..used]
-      prove every channel, sound in meters {
-        pcm.encodes(contents[start..input.position() + used], encoding, channel, sound.heard)
-      } by {
-        pcm.encodes_in_parts(
-          contents[start..input.position() + used],
-          input.position() - start,
-          encoding,
-          channel,
-          sound.heard,
-          earlier[channel].heard.size,
-        )
-      }
-    }
-
+    proof heard_in_parts(earlier, meters, start, input.position(), used, encoding)
     input.skip(used)
   }
 
   if not input.buffered().is_empty() { fail Unusable.partial_sample }
-  from_meters(meters, encoding, rate, settings)
+  channels_from_meters(meters, encoding, rate, settings)
 }
 
-fn from_meters(
+fn channels_from_meters(
   meters: [Meter],
   encoding: Encoding,
   rate: SampleRate,
@@ -164,9 +136,9 @@ fn from_meters(
 ) -> Channels {
   require meters.size == encoding.channels
   proved require timing.is_valid_window(settings.window, rate)
-  proved require every sound in meters {
-    timing.is_window_of(sound.window, settings.window, rate)
-      and sound.skips_padding == settings.skips_padding
+  proved require every meter in meters {
+    timing.is_window_of(meter.window, settings.window, rate)
+      and meter.skips_padding == settings.skips_padding
   }
 
   claim if succeeds { are_measured(result, settings) }
@@ -182,14 +154,14 @@ fn from_meters(
   // A channel's meter heard the only samples that the channel can have.
   prove every bytes: List<u8> {
     every samples: List<Sample> {
-      every channel, sound in meters {
+      every channel, meter in meters {
         if have_heard(meters, bytes, encoding) and pcm.encodes(bytes, encoding, channel, samples) {
-          samples == sound.heard
+          samples == meter.heard
         }
       }
     }
   }
 
-  if meters.any(sound => sound.count < sound.window) { fail Unusable.too_short }
-  meters.map(sound => chapter.from_meter(sound, encoding.depth, rate) else fail Unusable.too_padded)
+  if meters.any(meter => meter.count < meter.window) { fail Unusable.too_short }
+  meters.map(meter => Chapter.from_meter(meter, encoding.depth, rate) else fail Unusable.too_padded)
 }
