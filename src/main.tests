@@ -5,6 +5,7 @@ import system { FakeDisk, FakeEnv, FakeLog, FakeStdin, FakeStdout }
 import server/scenarios { CommandResult, main_host, run_command, write_file }
 import ./helpers { chapter_of }
 import ./model { Job, Outcome, Track }
+import ./sounds { encode, narration, phrase, runs, spoken }
 import ./wav_files { Header, chunk, riff }
 
 const format = "--rate 10 --bits 16"
@@ -14,15 +15,11 @@ fn check(arguments: Str) -> CommandResult { run_command("{format} {usual_limits}
 
 fn with_tool(scene: fn()) { scenarios.run(main, autostart: false, scene) }
 
-// Writes four seconds of 16-bit audio: speech, one peak, and half a second of room noise at 1.3 s.
-fn write_chapter(name: Str, speech: Int, peak: Int, noise: Int) {
-  var bytes = List<u8>()
-  for i in 0..40 {
-    size = if i == 3 { peak } else if 13 <= i < 18 { noise } else { speech }
-    bytes.put_le16(u16.wrap(if i % 2 == 0 { size } else { -size }))
-  }
+fn write_raw(name: Str, samples: [Int], bits: Int = 16) { write_file(name, encode(samples, bits)) }
 
-  write_file(name, bytes)
+fn write_wav(name: Str, channels: [List<Int>], rate: Int = 8, bits: Int = 16) {
+  header = Header { channels: channels.size, rate, bits }
+  write_file(name, header.file(header.sound(channels)))
 }
 
 fn refusal(message: Str) -> CommandResult {
@@ -39,8 +36,8 @@ fn verdict(result: CommandResult) -> Text {
 
 test "a quiet book gets the gain in the middle of those that pass" with scenarios {
   with_tool(() => {
-    write_chapter("one", speech: 1500, peak: 6000, noise: 10)
-    write_chapter("two", speech: 2000, peak: 7000, noise: 15)
+    write_raw("one", narration(speech: 1500, peak: 6000, noise: 10))
+    write_raw("two", narration(speech: 2000, peak: 7000, noise: 15))
     expect check("one two") == CommandResult {
       stdout: """
         Chapter    Length  RMS dB  Peak dB  Noise dB  Quietest at  With no gain
@@ -68,7 +65,7 @@ test "a stereo file's channels are named left and then right" {
 
 test "a book that passes is left alone" with scenarios {
   with_tool(() => {
-    write_chapter("one", speech: 3000, peak: 12_000, noise: 10)
+    write_raw("one", narration(speech: 3000, peak: 12_000, noise: 10))
     expect verdict(check("one")) == """
       Recommended gain: 0.0 dB (no change)
       Every chapter meets every limit at any gain from -3.2 dB to +1.7 dB.
@@ -79,7 +76,7 @@ test "a book that passes is left alone" with scenarios {
 
 test "a single gain is enough" with scenarios {
   with_tool(() => {
-    write_chapter("one", speech: 3000, peak: 12_000, noise: 47)
+    write_raw("one", narration(speech: 3000, peak: 12_000, noise: 47))
     expect verdict(check("one"))
       == "Recommended gain: -3.2 dB\nEvery chapter meets every limit at that gain, and at no other.\n"
   })
@@ -87,7 +84,7 @@ test "a single gain is enough" with scenarios {
 
 test "a limit may have a decimal place, and leave just one gain" with scenarios {
   with_tool(() => {
-    write_file("one.wav", Header {}.file(runs(16, [(4, 4096), (4, 46), (4, 4096)])))
+    write_wav("one.wav", [phrase(noise: 46)])
     limits = "--min-rms -23 --max-rms -18 --max-peak -3 --max-noise -60.1"
     expect run_command("{limits} one.wav") == CommandResult {
       stdout: """
@@ -104,7 +101,7 @@ test "a limit may have a decimal place, and leave just one gain" with scenarios 
 
 test "an RMS that's exactly at its limits passes, but a peak at its ceiling fails" with scenarios {
   with_tool(() => {
-    write_file("one.raw", runs(8, [(1, 127), (9, 0)]))
+    write_raw("one.raw", runs([(1, 127), (9, 0)]), bits: 8)
     options = "--rate 8 --bits 8 --min-rms -10 --max-rms -10 --max-peak 0 --max-noise -35"
     expect run_command("{options} one.raw") == CommandResult {
       exit_code: 1,
@@ -127,7 +124,7 @@ test "an RMS that's exactly at its limits passes, but a peak at its ceiling fail
 test "a level isn't rounded up to a limit that it's under" with scenarios {
   with_tool(() => {
     // The RMS is -19.822 dB, and the peak is -18.062 dB.
-    write_file("one.raw", runs(16, [(4, 4096), (4, 12), (4, 4096)]))
+    write_raw("one.raw", phrase())
     options = "--rate 8 --bits 16 --min-rms -19.82 --max-rms -18 --max-peak -18.06 --max-noise -60"
     expect run_command("{options} one.raw") == CommandResult {
       exit_code: 1,
@@ -149,7 +146,7 @@ test "a level isn't rounded up to a limit that it's under" with scenarios {
 test "the two ends of the RMS range conflict if no whole tenth reaches between them"
     with scenarios {
   with_tool(() => {
-    write_file("one.wav", Header {}.file(runs(16, [(4, 4096), (4, 12), (4, 4096)])))
+    write_wav("one.wav", [phrase()])
     limits = "--min-rms -18.81 --max-rms -18.73 --max-peak -3 --max-noise -60"
     expect run_command("{limits} one.wav") == CommandResult {
       exit_code: 1,
@@ -170,10 +167,10 @@ test "the two ends of the RMS range conflict if no whole tenth reaches between t
 
 test "a conflict names its chapters and limits, worst first" with scenarios {
   with_tool(() => {
-    write_chapter("soft", speech: 2000, peak: 7000, noise: 10)
-    write_chapter("softer", speech: 1500, peak: 6000, noise: 10)
-    write_chapter("harsh", speech: 2000, peak: 30_000, noise: 33)
-    write_chapter("blank", speech: 0, peak: 0, noise: 0)
+    write_raw("soft", narration(speech: 2000, peak: 7000, noise: 10))
+    write_raw("softer", narration(speech: 1500, peak: 6000, noise: 10))
+    write_raw("harsh", narration(speech: 2000, peak: 30_000, noise: 33))
+    write_raw("blank", narration(speech: 0, peak: 0, noise: 0))
 
     result = check("soft softer harsh blank")
     expect result.exit_code == 1 and result.stderr == ""
@@ -194,12 +191,12 @@ test "a conflict names its chapters and limits, worst first" with scenarios {
 
 test "the table says which limits each chapter breaks, and explains silence" with scenarios {
   with_tool(() => {
-    write_chapter("harsh", speech: 2000, peak: 30_000, noise: 33)
-    write_chapter("gated", speech: 3000, peak: 12_000, noise: 0)
-    write_chapter("blank", speech: 0, peak: 0, noise: 0)
+    write_raw("harsh", narration(speech: 2000, peak: 30_000, noise: 33))
+    write_raw("gated", narration(speech: 3000, peak: 12_000, noise: 0))
+    write_raw("blank", narration(speech: 0, peak: 0, noise: 0))
 
     // Its RMS is -17.9988 dB and its peak is -3.0001 dB, so both are nearest to their limits.
-    write_chapter("close", speech: 2049, peak: 23_197, noise: 10)
+    write_raw("close", narration(speech: 2049, peak: 23_197, noise: 10))
 
     expect check("harsh gated blank close").stdout.cut_text("\n\n").0 == """
       Chapter    Length  RMS dB  Peak dB  Noise dB  Quietest at  With no gain
@@ -212,18 +209,10 @@ test "the table says which limits each chapter breaks, and explains silence" wit
   })
 }
 
-// Writes forty seconds of audio whose pauses get louder as they get longer.
-fn write_pauses(name: Str) {
-  var bytes = List<u8>()
-  for (count, size) in [(7, 5000), (2, 3), (10, 5000), (5, 10), (9, 5000), (20, 20), (11, 5000)] {
-    for _ in 0..count { bytes.put_le16(u16(size)) }
-  }
-
-  for i in 0..336 {
-    bytes.put_le16(if i < 150 { 40 } else { 5000 })
-  }
-
-  write_file(name, bytes)
+// Forty seconds at 10 Hz, whose pauses get louder as they get longer.
+fn growing_pauses() -> List<Int> {
+  runs([(7, 5000), (2, 3), (10, 5000), (5, 10), (9, 5000), (20, 20)])
+    + runs([(11, 5000), (150, 40), (186, 5000)])
 }
 
 // Returns the noise floor of the first chapter, and when it starts.
@@ -234,7 +223,7 @@ fn first_noise(result: CommandResult) -> Text {
 
 test "the noise floor is measured over the --window" with scenarios {
   with_tool(() => {
-    write_pauses("one")
+    write_raw("one", growing_pauses())
     expect first_noise(check("--window 1us one")) == "-80.77 at 0:00.700"
     expect first_noise(check("--window 200ms one")) == "-80.77 at 0:00.700"
     expect first_noise(check("--window 201ms one")) == "-70.31 at 0:01.900"
@@ -253,7 +242,7 @@ test "the noise floor is measured over the --window" with scenarios {
 
 test "the --window can decide the verdict" with scenarios {
   with_tool(() => {
-    write_pauses("one")
+    write_raw("one", growing_pauses())
     expect verdict(check("--window 15s one")) == """
       Recommended gain: -3.0 dB
       Every chapter meets every limit at any gain from -4.1 dB to -1.8 dB.
@@ -266,7 +255,7 @@ test "the --window can decide the verdict" with scenarios {
 
 test "a file that can't be measured stops the run, and nothing is reported" with scenarios {
   with_tool(() => {
-    write_chapter("one", speech: 3000, peak: 12_000, noise: 10)
+    write_raw("one", narration(speech: 3000, peak: 12_000, noise: 10))
     write_file("odd", "fifteen bytes..")
     write_file("empty", "")
     write_file("wav", "RIFF....WAVEfmt ")
@@ -281,23 +270,13 @@ test "a file that can't be measured stops the run, and nothing is reported" with
   })
 }
 
-// Two seconds of 16-bit audio at 8 Hz, with half a second of room noise from the sample `pause_at`.
-fn spoken(speech: Int, noise: Int, pause_at: Int) -> List<u8> {
-  var bytes = List<u8>()
-  for i in 0..16 {
-    bytes.put_le16(u16(if 0 <= i - pause_at < 4 { noise } else { speech }))
-  }
-
-  bytes
-}
-
 fn check_wav(arguments: Str) -> CommandResult { run_command("{usual_limits} {arguments}") }
 
 test "a book may mix raw and WAV, but a raw chapter can't be named as a WAV" with scenarios {
   with_tool(() => {
-    write_file("one.pcm", spoken(2048, 12, 6))
-    write_file("one.wav", spoken(2048, 12, 6))
-    write_file("two.raw", Header {}.file(spoken(2048, 12, 6)))
+    write_raw("one.pcm", spoken(2048, 12, 6))
+    write_raw("one.wav", spoken(2048, 12, 6))
+    write_wav("two.raw", [spoken(2048, 12, 6)])
     expect check_wav("--rate 8 --bits 16 one.wav two.raw") == no_signature("one.wav")
     expect check_wav("--rate 8 --bits 16 one.pcm two.raw") == CommandResult {
       stdout: """
@@ -318,7 +297,7 @@ test "a WAV needs no --rate or --bits, and only its data chunk is sound" with sc
     before = chunk("JUNK", "zzz") + Header {}.chunk() + chunk("LIST", "dataz")
     write_file(
       "one.wav",
-      riff(before + chunk("data", spoken(2048, 12, 6)) + chunk("id3 ", "~~~~~~")),
+      riff(before + chunk("data", encode(spoken(2048, 12, 6))) + chunk("id3 ", "~~~~~~")),
     )
     expect check_wav(each("", "--rate 8 ", "--bits 16 ") + "one.wav") == CommandResult {
       stdout: """
@@ -333,21 +312,14 @@ test "a WAV needs no --rate or --bits, and only its data chunk is sound" with sc
   })
 }
 
-// Returns runs of equal samples, from how many there are in each and their value.
-fn runs(bits: Int, counts_and_values: [(Int, Int)]) -> List<u8> {
-  counts_and_values
-    .flat_map(((count, value)) => List.filled(count, value))
-    .flat_map(value => copy u32(value).le_bytes()[..bits / 8])
-}
-
 test "each WAV has its own rate and depth" with scenarios {
   with_tool(() => {
-    a = chunk("data", runs(8, [(7, 116), (5, 127), (9, 116)]))
-    b = runs(24, [(5, 0xa_0000), (3, 0x1000), (4, 0xa_0000)])
-    c = runs(32, [(3, 0xc00_0000), (2, 0x20_0000), (1, 0x40_0000), (4, 0xc00_0000)])
+    a = chunk("data", encode(runs([(7, 116), (5, 127), (9, 116)]), bits: 8))
+    b = runs([(5, 0xa_0000), (3, 0x1000), (4, 0xa_0000)])
+    c = runs([(3, 0xc00_0000), (2, 0x20_0000), (1, 0x40_0000), (4, 0xc00_0000)])
     write_file("a.wav", riff(Header { rate: 10, bits: 8 }.chunk() + a[..a.size - 1]))
-    write_file("b.wav", Header { rate: 6, bits: 24 }.file(b))
-    write_file("c.wav", Header { rate: 5, bits: 32 }.file(c))
+    write_wav("b.wav", [b], rate: 6, bits: 24)
+    write_wav("c.wav", [c], rate: 5, bits: 32)
 
     limits = "--min-rms -23 --max-rms -18 --max-peak -3 --max-noise -40"
     expect run_command("{limits} a.wav b.wav c.wav") == CommandResult {
@@ -368,9 +340,9 @@ test "each WAV has its own rate and depth" with scenarios {
 test "the window is rounded up to whole samples at each WAV's own rate" with scenarios {
   with_tool(() => {
     // The window is two samples at 6 Hz, and three at 8 Hz.
-    pauses = runs(16, [(3, 4096), (2, 10), (1, 40), (3, 4096), (3, 20), (4, 4096)])
-    write_file("six.wav", Header { rate: 6 }.file(pauses))
-    write_file("eight.wav", Header { rate: 8 }.file(pauses))
+    pauses = runs([(3, 4096), (2, 10), (1, 40), (3, 4096), (3, 20), (4, 4096)])
+    write_wav("six.wav", [pauses], rate: 6)
+    write_wav("eight.wav", [pauses], rate: 8)
     expect check_wav("--window 300ms six.wav eight.wav") == CommandResult {
       stdout: """
         Chapter      Length  RMS dB  Peak dB  Noise dB  Quietest at  With no gain
@@ -385,16 +357,10 @@ test "the window is rounded up to whole samples at each WAV's own rate" with sce
   })
 }
 
-fn stereo(left: [u8], right: [u8]) -> List<u8> {
-  blocks =
-    List.filled_by(left.size / 2, i => concat([left[2 * i..2 * i + 2], right[2 * i..2 * i + 2]]))
-  Header { channels: 2 }.file(blocks.flat_map(block => block))
-}
-
 test "each channel has its own row and conflicts, and a dead one is silent" with scenarios {
   with_tool(() => {
-    write_file("one.wav", stereo(spoken(2048, 12, 6), spoken(4096, 100, 12)))
-    write_file("two.wav", stereo(spoken(0, 0, 0), spoken(4096, 12, 2)))
+    write_wav("one.wav", [spoken(2048, 12, 6), spoken(4096, 100, 12)])
+    write_wav("two.wav", [spoken(0, 0, 0), spoken(4096, 12, 2)])
     expect check_wav("one.wav two.wav") == CommandResult {
       exit_code: 1,
       stdout: """
@@ -422,7 +388,7 @@ test "each channel has its own row and conflicts, and a dead one is silent" with
 }
 
 test "a bad WAV stops the run, and its message has the word for its fault" with scenarios {
-  speech = spoken(2048, 12, 6)
+  speech = encode(spoken(2048, 12, 6))
   whole = Header {}.file(speech)
   wrong_length = "incomplete: its length isn't what its header says"
   (contents, fault) = each(
@@ -431,7 +397,7 @@ test "a bad WAV stops the run, and its message has the word for its fault" with 
     (riff(whole[12..] + [0]), "incomplete: its chunks don't fill it exactly"),
     (concat(["RF64", whole[4..]]), "unsupported: it's RF64, BW64 or RIFX, and only RIFF is read"),
     (
-      Header { format: 3, bits: 32 }.file(runs(32, [(8, 0x3d00_0000)])),
+      Header { format: 3, bits: 32 }.file(encode(runs([(8, 0x3d00_0000)]), bits: 32)),
       "unsupported: its samples aren't plain integers (PCM)",
     ),
     (Header { bits: 64 }.file(speech), "unsupported: its samples aren't of 8, 16, 24 or 32 bits"),
@@ -463,7 +429,7 @@ test "a file with several faults is refused for the first" with scenarios {
       == refusal("odd.raw: the file ends partway through a sample. Is --bits right?")
 
     // This is also in floating point.
-    data_chunk = chunk("data", runs(16, [(4, 4096), (4, 12), (4, 4096)]))
+    data_chunk = chunk("data", encode(phrase()))
     write_file("one.wav", riff(data_chunk + Header { format: 3, bits: 32 }.chunk()))
     expect check_wav("one.wav") == refusal(
       "one.wav: this WAV file is damaged: it needs just one fmt chunk and, later, just one data chunk"
@@ -477,9 +443,9 @@ fn no_signature(name: Str) -> CommandResult {
 
 test "a WAV whose header is still zeros is refused, and so is an empty one" with scenarios {
   with_tool(() => {
-    speech = runs(16, [(4, 4096), (4, 12), (4, 4096)])
-    write_file("one.wav", Header {}.file(speech))
-    write_file("two.WAV", List.filled(44, u8(0)) + speech)
+    speech = phrase()
+    write_wav("one.wav", [speech])
+    write_file("two.WAV", List.filled(44, u8(0)) + encode(speech))
     write_file("empty.wav", "")
     expect check_wav("--rate 8 --bits 16 one.wav two.WAV") == no_signature("two.WAV")
     expect check_wav("empty.wav") == no_signature("empty.wav")
@@ -489,7 +455,7 @@ test "a WAV whose header is still zeros is refused, and so is an empty one" with
 test "a WAV's name, in any capitals, replaces every refusal of raw audio" with scenarios {
   name = each("", "a/b.raw") + "." + each("w", "W") + each("a", "A") + each("v", "V")
   with_tool(() => {
-    for contents in [copy "RIFF....WAV".bytes, runs(16, [(1, 9)]), runs(16, [(9, 0), (1, 9)])] {
+    for contents in [copy "RIFF....WAV".bytes, encode([9]), encode(runs([(9, 0), (1, 9)]))] {
       write_file(name, contents)
       for options in ["", "--rate 8", "--rate 8 --bits 16 --skip-padding"] {
         expect check_wav("{name} {options}") == no_signature(name)
@@ -502,11 +468,11 @@ test "only the end of the name that's given counts, and only if there's no signa
     with scenarios {
   with_tool(() => {
     for name in ["wav", "onewav", "one.wave", "one.wav.raw", "book.wav/one"] {
-      write_chapter(name, speech: 3000, peak: 12_000, noise: 10)
+      write_raw(name, narration(speech: 3000, peak: 12_000, noise: 10))
       expect check(name).exit_code == 0
     }
 
-    write_chapter("raw.wav", speech: 3000, peak: 12_000, noise: 10)
+    write_raw("raw.wav", narration(speech: 3000, peak: 12_000, noise: 10))
     file_details.make_symlink("raw.wav", "link")
     file_details.make_symlink("onewav", "link.wav")
     expect check("link").exit_code == 0
@@ -524,9 +490,9 @@ test "only the end of the name that's given counts, and only if there's no signa
 test "a WAV has to agree with --rate and --bits, and a raw file needs both" with scenarios {
   with_tool(() => {
     speech = spoken(2048, 12, 6)
-    write_file("one.wav", Header {}.file(speech))
-    write_file("two.wav", Header { rate: 10 }.file(speech))
-    write_file("raw", speech)
+    write_wav("one.wav", [speech])
+    write_wav("two.wav", [speech], rate: 10)
+    write_raw("raw", speech)
 
     expect check_wav("--rate 8 one.wav two.wav")
       == refusal("two.wav: this WAV file's rate is 10 Hz, which isn't what --rate says")
@@ -542,9 +508,9 @@ test "a WAV has to agree with --rate and --bits, and a raw file needs both" with
 
 test "a raw chapter doesn't take its depth from a WAV" with scenarios {
   with_tool(() => {
-    speech = runs(16, [(4, 4096), (4, 12), (4, 4096)])
-    write_file("one.wav", Header {}.file(speech))
-    write_file("two.raw", speech)
+    speech = phrase()
+    write_wav("one.wav", [speech])
+    write_raw("two.raw", speech)
     expect check_wav("--rate 8 one.wav two.raw")
       == refusal("two.raw: this isn't a WAV file, and raw audio needs --bits")
   })
@@ -552,8 +518,8 @@ test "a raw chapter doesn't take its depth from a WAV" with scenarios {
 
 test "with no --rate or --bits, the other refusals are the same" with scenarios {
   with_tool(() => {
-    write_file("one.wav", Header {}.file(spoken(2048, 12, 6)))
-    write_file("fast.wav", Header { rate: 0xffff_ffff }.file(spoken(2048, 12, 6)))
+    write_wav("one.wav", [spoken(2048, 12, 6)])
+    write_wav("fast.wav", [spoken(2048, 12, 6)], rate: 0xffff_ffff)
     write_file("flac", "fLaC")
     too_short = "the file is shorter than the --window that noise is measured over"
 
@@ -577,7 +543,7 @@ fn check_8_bit(arguments: Str, min_rms: Int = -12) -> CommandResult {
 
 test "padding hides a noisy room, unless it's skipped" with scenarios {
   with_tool(() => {
-    write_file("one.raw", runs(8, [(4, 0), (4, 5), (4816, 65)]))
+    write_raw("one.raw", runs([(4, 0), (4, 5), (4816, 65)]), bits: 8)
     expect check_8_bit("--skip-padding one.raw") == CommandResult {
       exit_code: 1,
       stdout: """
@@ -609,7 +575,7 @@ test "padding hides a noisy room, unless it's skipped" with scenarios {
 
 test "padding that's shorter than the window is skipped too" with scenarios {
   with_tool(() => {
-    write_file("tail.raw", runs(8, [(4, 3), (2400, 35), (1, 2), (3, 1), (3, 0)]))
+    write_raw("tail.raw", runs([(4, 3), (2400, 35), (1, 2), (3, 1), (3, 0)]), bits: 8)
     expect check_8_bit("--skip-padding tail.raw", min_rms: -10) == CommandResult {
       stdout: """
         Chapter     Length  Start pad   End pad  RMS dB  Peak dB  Noise dB  Quietest at  With no gain
@@ -626,18 +592,8 @@ test "padding that's shorter than the window is skipped too" with scenarios {
 test "the quietest stretch may begin where the padding ends, and a tie goes to the first"
     with scenarios {
   with_tool(() => {
-    write_file("ends.raw", runs(8, [
-      (1, 0),
-      (1, 1),
-      (2, 0),
-      (1, 1),
-      (2604, 50),
-      (1, 1),
-      (2, 0),
-      (1, 1),
-      (2, 0),
-    ]))
-    write_file("bare.raw", runs(8, [(4, 50), (4, 1), (4, 50)]))
+    write_raw("ends.raw", [0, 1, 0, 0, 1] + runs([(2604, 50)]) + [1, 0, 0, 1, 0, 0], bits: 8)
+    write_raw("bare.raw", runs([(4, 50), (4, 1), (4, 50)]), bits: 8)
     expect check_8_bit("--skip-padding ends.raw bare.raw") == CommandResult {
       stdout: """
         Chapter     Length  Start pad   End pad  RMS dB  Peak dB  Noise dB  Quietest at  With no gain
@@ -654,7 +610,7 @@ test "the quietest stretch may begin where the padding ends, and a tie goes to t
 
 test "zeros between sounds aren't padding" with scenarios {
   with_tool(() => {
-    write_file("gap.raw", runs(8, [(4, 0), (8, 50), (4, 0), (4164, 50)]))
+    write_raw("gap.raw", runs([(4, 0), (8, 50), (4, 0), (4164, 50)]), bits: 8)
     expect check_8_bit("--skip-padding gap.raw") == CommandResult {
       stdout: """
         Chapter    Length  Start pad   End pad  RMS dB  Peak dB  Noise dB  Quietest at  With no gain
@@ -671,9 +627,9 @@ test "zeros between sounds aren't padding" with scenarios {
 
 test "each channel has its own padding" with scenarios {
   with_tool(() => {
-    left = runs(16, [(2, 0), (4, 20), (1468, 0x2020)])
-    right = runs(16, [(1469, 0x2020), (4, 30), (1, 0)])
-    write_file("two.wav", stereo(left, right))
+    left = runs([(2, 0), (4, 20), (1468, 0x2020)])
+    right = runs([(1469, 0x2020), (4, 30), (1, 0)])
+    write_wav("two.wav", [left, right])
     expect check_wav("--skip-padding two.wav") == CommandResult {
       stdout: """
         Chapter            Length  Start pad   End pad  RMS dB  Peak dB  Noise dB  Quietest at  With no gain
@@ -690,8 +646,8 @@ test "each channel has its own padding" with scenarios {
 
 test "a channel of nothing but zeros has no padding, and is silent" with scenarios {
   with_tool(() => {
-    write_file("good.raw", runs(8, [(4, 50), (4, 1), (4, 50)]))
-    write_file("dead.raw", runs(8, [(8, 0)]))
+    write_raw("good.raw", runs([(4, 50), (4, 1), (4, 50)]), bits: 8)
+    write_raw("dead.raw", runs([(8, 0)]), bits: 8)
     expect check_8_bit("--skip-padding good.raw dead.raw") == CommandResult {
       exit_code: 1,
       stdout: """
@@ -712,10 +668,10 @@ test "a channel of nothing but zeros has no padding, and is silent" with scenari
 
 test "a copy that ends in zeros shows it in its padding" with scenarios {
   with_tool(() => {
-    bare = runs(8, [(4, 50), (4, 1), (4, 50)])
-    write_file("copy.raw", [0] + bare + runs(8, [(13, 0)]))
-    write_file("bare.raw", bare)
-    write_file("dead.raw", runs(8, [(7, 0)]))
+    bare = runs([(4, 50), (4, 1), (4, 50)])
+    write_raw("copy.raw", [0] + bare + runs([(13, 0)]), bits: 8)
+    write_raw("bare.raw", bare, bits: 8)
+    write_raw("dead.raw", runs([(7, 0)]), bits: 8)
 
     options = "--rate 7 --bits 8 --min-rms -12 --max-rms -6 --max-peak -1 --max-noise -35"
     expect run_command("{options} --skip-padding copy.raw bare.raw dead.raw") == CommandResult {
@@ -739,9 +695,9 @@ test "a copy that ends in zeros shows it in its padding" with scenarios {
 
 test "each channel shows its own padding, and gets its own warning" with scenarios {
   with_tool(() => {
-    left = runs(16, [(3, 0), (4, 12), (9, 4096), (2, 0)])
-    right = runs(16, [(1, 0), (4, 4096), (1, 40), (3, 0), (1, 40), (8, 4096)])
-    write_file("two.wav", stereo(left, right))
+    left = runs([(3, 0), (4, 12), (9, 4096), (2, 0)])
+    right = runs([(1, 0), (4, 4096), (1, 40), (3, 0), (1, 40), (8, 4096)])
+    write_wav("two.wav", [left, right])
     expect check_wav("--skip-padding two.wav") == CommandResult {
       stdout: """
         Chapter            Length  Start pad   End pad  RMS dB  Peak dB  Noise dB  Quietest at  With no gain
@@ -759,12 +715,12 @@ test "each channel shows its own padding, and gets its own warning" with scenari
 
 test "a file with less than a window between a channel's padding is refused" with scenarios {
   with_tool(() => {
-    write_file("good.raw", runs(8, [(4, 50), (4, 1), (4, 50)]))
-    write_file("blip.raw", runs(8, [(4, 0), (1, 50), (1, 0), (1, 50), (4, 0)]))
-    write_file("short.raw", runs(8, [(1, 0), (1, 50), (1, 0)]))
-    blip = runs(16, [(6, 0), (3, 50), (7, 0)])
-    write_file("left.wav", stereo(blip, spoken(2048, 12, 6)))
-    write_file("right.wav", stereo(spoken(0, 0, 0), blip))
+    write_raw("good.raw", runs([(4, 50), (4, 1), (4, 50)]), bits: 8)
+    write_raw("blip.raw", runs([(4, 0), (1, 50), (1, 0), (1, 50), (4, 0)]), bits: 8)
+    write_raw("short.raw", runs([(1, 0), (1, 50), (1, 0)]), bits: 8)
+    blip = runs([(6, 0), (3, 50), (7, 0)])
+    write_wav("left.wav", [blip, spoken(2048, 12, 6)])
+    write_wav("right.wav", [spoken(0, 0, 0), blip])
 
     too_short = "is shorter than the --window that noise is measured over"
     too_padded = "the sound between a channel's padding {too_short}"
@@ -779,8 +735,8 @@ test "a file with less than a window between a channel's padding is refused" wit
 
 test "an 8-bit WAV is padded with 128, and a byte of 0 is sound" with scenarios {
   with_tool(() => {
-    samples = runs(8, [(4, 128), (1, 0), (4, 129), (1, 0), (4, 128)])
-    write_file("one.wav", Header { bits: 8 }.file(samples))
+    samples = runs([(4, 128), (1, 0), (4, 129), (1, 0), (4, 128)])
+    write_file("one.wav", Header { bits: 8 }.file(encode(samples, bits: 8)))
     expect first_noise(check_wav("--skip-padding one.wav")) == "-42.08 at 0:00.625"
   })
 }
@@ -789,7 +745,7 @@ test "the RMS counts the padding even if it's skipped, since the file is deliver
     with scenarios {
   with_tool(() => {
     // The sound alone is at -9.86 dB, and would pass with no gain.
-    write_file("one.raw", runs(8, [(18, 0), (4, 50), (4, 1), (4, 50), (18, 0)]))
+    write_raw("one.raw", runs([(18, 0), (4, 50), (4, 1), (4, 50), (18, 0)]), bits: 8)
     expect check_8_bit("--skip-padding one.raw") == CommandResult {
       stdout: """
         Chapter    Length  Start pad   End pad  RMS dB  Peak dB  Noise dB  Quietest at  With no gain
@@ -812,11 +768,11 @@ test "--skip-padding is in the help, and takes no value" with scenarios {
 
 test "a quietest stretch that's more than half zeros, but not all, gets a warning" with scenarios {
   with_tool(() => {
-    speech = runs(8, [(4, 50)])
-    write_file("muted.raw", speech + [4, 4, 0, 0, 0, 4, 4] + speech)
-    write_file("half.raw", speech + [2, 0, 0, 2] + speech)
-    write_file("gated.raw", speech + [0, 0, 0, 0] + speech)
-    write_file("start.raw", runs(8, [(3, 0), (1, 3), (8, 50)]))
+    speech = runs([(4, 50)])
+    write_raw("muted.raw", speech + [4, 4, 0, 0, 0, 4, 4] + speech, bits: 8)
+    write_raw("half.raw", speech + [2, 0, 0, 2] + speech, bits: 8)
+    write_raw("gated.raw", speech + [0, 0, 0, 0] + speech, bits: 8)
+    write_raw("start.raw", runs([(3, 0), (1, 3), (8, 50)]), bits: 8)
     expect check_8_bit("muted.raw half.raw gated.raw start.raw") == CommandResult {
       stdout: """
         Chapter      Length  RMS dB  Peak dB  Noise dB  Quietest at  With no gain
@@ -838,10 +794,10 @@ test "a quietest stretch that's more than half zeros, but not all, gets a warnin
 
 test "the zeros needn't be adjacent, and only those in the reported stretch count" with scenarios {
   with_tool(() => {
-    speech = runs(8, [(4, 50)])
-    write_file("apart.raw", speech + [0, 1, 0, 1, 0] + speech)
-    write_file("elsewhere.raw", speech + [0, 0, 0, 0] + speech + [5, 5, 5, 5, 5] + speech)
-    write_file("tie.raw", speech + [1, 1, 0, 1, 1] + speech + [0, 0, 2, 0, 0] + speech)
+    speech = runs([(4, 50)])
+    write_raw("apart.raw", speech + [0, 1, 0, 1, 0] + speech, bits: 8)
+    write_raw("elsewhere.raw", speech + [0, 0, 0, 0] + speech + [5, 5, 5, 5, 5] + speech, bits: 8)
+    write_raw("tie.raw", speech + [1, 1, 0, 1, 1] + speech + [0, 0, 2, 0, 0] + speech, bits: 8)
 
     options = "--rate 10 --bits 8 --min-rms -12 --max-rms -6 --max-peak -1 --max-noise -35"
     expect run_command("{options} apart.raw elsewhere.raw tie.raw") == CommandResult {
@@ -953,7 +909,7 @@ test "a file that only resembles another format is measured, whatever its name" 
 
 test "a bad file stops the run wherever it's named, and the first is reported" with scenarios {
   with_tool(() => {
-    write_chapter("one", speech: 3000, peak: 12_000, noise: 10)
+    write_raw("one", narration(speech: 3000, peak: 12_000, noise: 10))
     write_file("folder/one", "")
     write_file("odd", "fifteen bytes..")
 
@@ -970,8 +926,8 @@ fn not_regular(name: Str) -> CommandResult {
 test "a pipe or a device is refused wherever it's named, and so is a link to one" with scenarios {
   name = each("pipe", "pipe_link", "/dev/audio", "device_link", "/dev/null")
   with_tool(() => {
-    write_chapter("one", speech: 3000, peak: 12_000, noise: 10)
-    write_chapter("/dev/audio", speech: 3000, peak: 12_000, noise: 10)
+    write_raw("one", narration(speech: 3000, peak: 12_000, noise: 10))
+    write_raw("/dev/audio", narration(speech: 3000, peak: 12_000, noise: 10))
     file_details.make_pipe("pipe", 0o600)
     file_details.make_symlink("pipe", "pipe_link")
     file_details.make_symlink("/dev/audio", "device_link")
@@ -986,7 +942,7 @@ test "a pipe or a device is refused wherever it's named, and so is a link to one
 
 test "a link is taken for what it leads to" with scenarios {
   with_tool(() => {
-    write_chapter("folder/one", speech: 3000, peak: 12_000, noise: 10)
+    write_raw("folder/one", narration(speech: 3000, peak: 12_000, noise: 10))
     file_details.make_symlink("folder/one", "to_file")
     file_details.make_symlink("folder", "to_folder")
     file_details.make_symlink("missing", "to_nothing")
@@ -1181,7 +1137,7 @@ test "a wrong limit is refused, and never rounded" with scenarios {
 
 test "a second limit doesn't replace the first" with scenarios {
   with_tool(() => {
-    write_file("one.wav", Header {}.file(runs(16, [(4, 4096), (4, 104), (4, 4096)])))
+    write_wav("one.wav", [phrase(noise: 104)])
     expect check_wav("one.wav").exit_code == 1
     expect check_wav("--max-noise -45 one.wav") == misuse("--max-noise was given twice")
   })
@@ -1190,7 +1146,7 @@ test "a second limit doesn't replace the first" with scenarios {
 test "no option that takes a value may be given twice, even with the same value" with scenarios {
   words = "{format} {usual_limits} --window 500ms".words().map(word => copy word)
   with_tool(() => {
-    write_chapter("one", speech: 3000, peak: 12_000, noise: 10)
+    write_raw("one", narration(speech: 3000, peak: 12_000, noise: 10))
     for at in 0..words.size by 2 {
       for joint in [" ", "="] {
         expect check("--window 500ms one {words[at]}{joint}{words[at + 1]}")
@@ -1202,9 +1158,9 @@ test "no option that takes a value may be given twice, even with the same value"
 
 test "--skip-padding or a file may be repeated" with scenarios {
   with_tool(() => {
-    speech = runs(16, [(4, 4096), (4, 12), (4, 4096)])
-    write_file("one.wav.raw", speech)
-    write_file("two.raw", Header {}.file(speech))
+    speech = phrase()
+    write_raw("one.wav.raw", speech)
+    write_wav("two.raw", [speech])
     expect verdict(check_wav("two.raw two.raw")) == verdict(check_wav("two.raw"))
 
     options = "--rate 8 --bits 16 --skip-padding --skip-padding"
@@ -1270,8 +1226,6 @@ fn run_job(job: Job, options_and_files: Str) -> Outcome {
   Outcome { exit_code: result.exit_code, lines, stderr: result.stderr }
 }
 
-fn sample_bytes(sample: Int, bits: Int) -> List<u8> { copy u32.wrap(sample).le_bytes()[..bits / 8] }
-
 test "the whole report agrees with the model" (
   takes: Takes,
   window: SmallWindow,
@@ -1293,7 +1247,7 @@ test "the whole report agrees with the model" (
   with_tool(() => {
     var arguments = "--rate {rate} --bits {bits} --window {window * 1000 / rate}ms"
     for track in chapters {
-      write_file(track.name, track.samples.flat_map(sample => sample_bytes(sample, bits)))
+      write_raw(track.name, track.samples, bits)
       arguments.add(" {track.name}")
     }
 
@@ -1309,7 +1263,7 @@ test "the report agrees with the model wherever a chapter's zeros are" with scen
       samples = List.filled_by(6, at => (digits >> at) % 2)
       track = Track { name: "one", samples, bits: 8, rate: 1, window, skips_padding }
       job = Job { chapters: [track], limits: [-2300, -1800, -300, -2000] }
-      write_file("one", samples.map(sample => u8(sample)))
+      write_raw("one", samples, bits: 8)
       expect run_job(job, "--rate 1 --bits 8 --window {window}s one") == job.outcome()
     }
   })
@@ -1347,17 +1301,10 @@ fn Export.tracks(self, name: Str, skips_padding: Bool = false) -> List<Track> {
 }
 
 fn Export.file(self) -> List<u8> {
-  (tracks, bits) = (@tracks(""), 8 * @depth.bytes)
-  var samples = List<u8>()
-  for i in 0..tracks[0].samples.size {
-    for track in tracks {
-      samples.extend(sample_bytes(track.samples[i] + if bits == 8 { 128 } else { 0 }, bits))
-    }
-  }
-
-  header = Header { channels: tracks.size, rate: @rate, bits, is_extensible: @is_extensible }
+  (channels, bits) = (@tracks("").map(track => track.samples), 8 * @depth.bytes)
+  header = Header { channels: channels.size, rate: @rate, bits, is_extensible: @is_extensible }
   tags = chunk("LIST", @tags)
-  riff(tags + header.chunk() + tags + chunk("data", samples) + tags)
+  riff(tags + header.chunk() + tags + chunk("data", header.sound(channels)) + tags)
 }
 
 test "the report on a book of WAVs agrees with the model" (exports: Exports, nudges: [u8; 4])

@@ -1,5 +1,7 @@
 // Makes WAV files for the tests, whether good or bad.
 
+import ./sounds { encode }
+
 pub fn chunk(name: Str, body: [u8]) -> List<u8> {
   concat([name, u32(body.size).le_bytes(), body, List.filled(body.size % 2, u8(0x7f))])
 }
@@ -41,5 +43,16 @@ pub fn Header.fields(self) -> List<u8> {
 }
 
 pub fn Header.chunk(self) -> List<u8> { chunk("fmt ", @fields()) }
+
+// Returns the body of a data chunk with these channels. At 8 bits, a WAV's zero is 128.
+pub fn Header.sound(self, channels: [List<Int>]) -> List<u8> {
+  zero = if @bits == 8 { 128 } else { 0 }
+  var samples = List<Int>()
+  for i in 0..channels[0].size {
+    for channel in channels { samples.push(zero + channel[i]) }
+  }
+
+  encode(samples, @bits)
+}
 
 pub fn Header.file(self, sound: [u8]) -> List<u8> { riff(@chunk() + chunk("data", sound)) }
