@@ -8,10 +8,17 @@ import ./model { Job, Outcome, Track }
 import ./sounds { encode, narration, phrase, runs, spoken }
 import ./wav_files { Header, chunk, riff }
 
-const format = "--rate 10 --bits 16"
 const usual_limits = "--min-rms -23 --max-rms -18 --max-peak -3 --max-noise -60"
 
-fn check(arguments: Str) -> CommandResult { run_command("{format} {usual_limits} {arguments}") }
+// For raw files at 10 Hz, where the usual window is five samples.
+const raw_16_bit = "--rate 10 --bits 16 {usual_limits}"
+
+// For raw files at 8 Hz, where it's four. The limits are louder, to suit so few bits.
+const raw_8_bit = "--rate 8 --bits 8 --min-rms -12 --max-rms -6 --max-peak -1 --max-noise -35"
+
+fn check(arguments: Str, options: Str = usual_limits) -> CommandResult {
+  run_command("{options} {arguments}")
+}
 
 fn with_tool(scene: fn()) { scenarios.run(main, autostart: false, scene) }
 
@@ -38,7 +45,7 @@ test "a quiet book gets the gain in the middle of those that pass" with scenario
   with_tool(() => {
     write_raw("one", narration(speech: 1500, peak: 6000, noise: 10))
     write_raw("two", narration(speech: 2000, peak: 7000, noise: 15))
-    expect check("one two") == CommandResult {
+    expect check("one two", raw_16_bit) == CommandResult {
       stdout: """
         Chapter    Length  RMS dB  Peak dB  Noise dB  Quietest at  With no gain
         one      0:04.000  -25.82   -14.75    -70.31     0:01.300  RMS too low
@@ -66,7 +73,7 @@ test "a stereo file's channels are named left and then right" {
 test "a book that passes is left alone" with scenarios {
   with_tool(() => {
     write_raw("one", narration(speech: 3000, peak: 12_000, noise: 10))
-    expect verdict(check("one")) == """
+    expect verdict(check("one", raw_16_bit)) == """
       Recommended gain: 0.0 dB (no change)
       Every chapter meets every limit at any gain from -3.2 dB to +1.7 dB.
 
@@ -77,7 +84,7 @@ test "a book that passes is left alone" with scenarios {
 test "a single gain is enough" with scenarios {
   with_tool(() => {
     write_raw("one", narration(speech: 3000, peak: 12_000, noise: 47))
-    expect verdict(check("one"))
+    expect verdict(check("one", raw_16_bit))
       == "Recommended gain: -3.2 dB\nEvery chapter meets every limit at that gain, and at no other.\n"
   })
 }
@@ -86,7 +93,7 @@ test "a limit may have a decimal place, and leave just one gain" with scenarios 
   with_tool(() => {
     write_wav("one.wav", [phrase(noise: 46)])
     limits = "--min-rms -23 --max-rms -18 --max-peak -3 --max-noise -60.1"
-    expect run_command("{limits} one.wav") == CommandResult {
+    expect check("one.wav", limits) == CommandResult {
       stdout: """
         Chapter    Length  RMS dB  Peak dB  Noise dB  Quietest at  With no gain
         one.wav  0:01.500  -19.82   -18.06    -57.05     0:00.500  noise too high
@@ -103,7 +110,7 @@ test "an RMS that's exactly at its limits passes, but a peak at its ceiling fail
   with_tool(() => {
     write_raw("one.raw", runs([(1, 127), (9, 0)]), bits: 8)
     options = "--rate 8 --bits 8 --min-rms -10 --max-rms -10 --max-peak 0 --max-noise -35"
-    expect run_command("{options} one.raw") == CommandResult {
+    expect check("one.raw", options) == CommandResult {
       exit_code: 1,
       stdout: """
         Chapter    Length  RMS dB  Peak dB  Noise dB  Quietest at  With no gain
@@ -126,7 +133,7 @@ test "a level isn't rounded up to a limit that it's under" with scenarios {
     // The RMS is -19.822 dB, and the peak is -18.062 dB.
     write_raw("one.raw", phrase())
     options = "--rate 8 --bits 16 --min-rms -19.82 --max-rms -18 --max-peak -18.06 --max-noise -60"
-    expect run_command("{options} one.raw") == CommandResult {
+    expect check("one.raw", options) == CommandResult {
       exit_code: 1,
       stdout: """
         Chapter    Length  RMS dB  Peak dB  Noise dB  Quietest at  With no gain
@@ -148,7 +155,7 @@ test "the two ends of the RMS range conflict if no whole tenth reaches between t
   with_tool(() => {
     write_wav("one.wav", [phrase()])
     limits = "--min-rms -18.81 --max-rms -18.73 --max-peak -3 --max-noise -60"
-    expect run_command("{limits} one.wav") == CommandResult {
+    expect check("one.wav", limits) == CommandResult {
       exit_code: 1,
       stdout: """
         Chapter    Length  RMS dB  Peak dB  Noise dB  Quietest at  With no gain
@@ -172,7 +179,7 @@ test "a conflict names its chapters and limits, worst first" with scenarios {
     write_raw("harsh", narration(speech: 2000, peak: 30_000, noise: 33))
     write_raw("blank", narration(speech: 0, peak: 0, noise: 0))
 
-    result = check("soft softer harsh blank")
+    result = check("soft softer harsh blank", raw_16_bit)
     expect result.exit_code == 1 and result.stderr == ""
     expect verdict(result) == """
       No gain in whole tenths of a decibel meets every limit. These conflict:
@@ -198,7 +205,7 @@ test "the table says which limits each chapter breaks, and explains silence" wit
     // Its RMS is -17.9988 dB and its peak is -3.0001 dB, so both are nearest to their limits.
     write_raw("close", narration(speech: 2049, peak: 23_197, noise: 10))
 
-    expect check("harsh gated blank close").stdout.cut_text("\n\n").0 == """
+    expect check("harsh gated blank close", raw_16_bit).stdout.cut_text("\n\n").0 == """
       Chapter    Length  RMS dB  Peak dB  Noise dB  Quietest at  With no gain
       harsh    0:04.000  -16.18    -0.77    -59.94     0:01.300  RMS too high, peak too high, noise too high
       gated    0:04.000  -19.80    -8.73      -inf     0:01.300  passes
@@ -224,18 +231,18 @@ fn first_noise(result: CommandResult) -> Text {
 test "the noise floor is measured over the --window" with scenarios {
   with_tool(() => {
     write_raw("one", growing_pauses())
-    expect first_noise(check("--window 1us one")) == "-80.77 at 0:00.700"
-    expect first_noise(check("--window 200ms one")) == "-80.77 at 0:00.700"
-    expect first_noise(check("--window 201ms one")) == "-70.31 at 0:01.900"
-    expect first_noise(check("one")) == "-70.31 at 0:01.900"
-    expect first_noise(check("--window 501ms one")) == "-64.29 at 0:03.300"
-    expect first_noise(check("--window 2s one")) == "-64.29 at 0:03.300"
-    expect first_noise(check("--window 2.1s one")) == "-58.27 at 0:06.400"
-    expect first_noise(check("--window 15s one")) == "-58.27 at 0:06.400"
+    expect first_noise(check("--window 1us one", raw_16_bit)) == "-80.77 at 0:00.700"
+    expect first_noise(check("--window 200ms one", raw_16_bit)) == "-80.77 at 0:00.700"
+    expect first_noise(check("--window 201ms one", raw_16_bit)) == "-70.31 at 0:01.900"
+    expect first_noise(check("one", raw_16_bit)) == "-70.31 at 0:01.900"
+    expect first_noise(check("--window 501ms one", raw_16_bit)) == "-64.29 at 0:03.300"
+    expect first_noise(check("--window 2s one", raw_16_bit)) == "-64.29 at 0:03.300"
+    expect first_noise(check("--window 2.1s one", raw_16_bit)) == "-58.27 at 0:06.400"
+    expect first_noise(check("--window 15s one", raw_16_bit)) == "-58.27 at 0:06.400"
 
     // This is the whole file, so it's the same as the RMS.
-    expect first_noise(check("--window 40s one")) == "-18.87 at 0:00.000"
-    expect check("--window 40.001s one")
+    expect first_noise(check("--window 40s one", raw_16_bit)) == "-18.87 at 0:00.000"
+    expect check("--window 40.001s one", raw_16_bit)
       == refusal("one: the file is shorter than the --window that noise is measured over")
   })
 }
@@ -243,13 +250,13 @@ test "the noise floor is measured over the --window" with scenarios {
 test "the --window can decide the verdict" with scenarios {
   with_tool(() => {
     write_raw("one", growing_pauses())
-    expect verdict(check("--window 15s one")) == """
+    expect verdict(check("--window 15s one", raw_16_bit)) == """
       Recommended gain: -3.0 dB
       Every chapter meets every limit at any gain from -4.1 dB to -1.8 dB.
 
       """
 
-    expect check("--window 15.1s one").exit_code == 1
+    expect check("--window 15.1s one", raw_16_bit).exit_code == 1
   })
 }
 
@@ -260,25 +267,23 @@ test "a file that can't be measured stops the run, and nothing is reported" with
     write_file("empty", "")
     write_file("wav", "RIFF....WAVEfmt ")
 
-    expect check("one missing") == refusal("missing: no such file or folder")
-    expect check("one odd")
+    expect check("one missing", raw_16_bit) == refusal("missing: no such file or folder")
+    expect check("one odd", raw_16_bit)
       == refusal("odd: the file ends partway through a sample. Is --bits right?")
-    expect check("one empty")
+    expect check("one empty", raw_16_bit)
       == refusal("empty: the file is shorter than the --window that noise is measured over")
-    expect check("one wav")
+    expect check("one wav", raw_16_bit)
       == refusal("wav: this WAV file is incomplete: its length isn't what its header says")
   })
 }
-
-fn check_wav(arguments: Str) -> CommandResult { run_command("{usual_limits} {arguments}") }
 
 test "a book may mix raw and WAV, but a raw chapter can't be named as a WAV" with scenarios {
   with_tool(() => {
     write_raw("one.pcm", spoken(2048, 12, 6))
     write_raw("one.wav", spoken(2048, 12, 6))
     write_wav("two.raw", [spoken(2048, 12, 6)])
-    expect check_wav("--rate 8 --bits 16 one.wav two.raw") == no_signature("one.wav")
-    expect check_wav("--rate 8 --bits 16 one.pcm two.raw") == CommandResult {
+    expect check("--rate 8 --bits 16 one.wav two.raw") == no_signature("one.wav")
+    expect check("--rate 8 --bits 16 one.pcm two.raw") == CommandResult {
       stdout: """
         Chapter    Length  RMS dB  Peak dB  Noise dB  Quietest at  With no gain
         one.pcm  0:02.000  -25.33   -24.08    -68.73     0:00.750  RMS too low
@@ -299,7 +304,7 @@ test "a WAV needs no --rate or --bits, and only its data chunk is sound" with sc
       "one.wav",
       riff(before + chunk("data", encode(spoken(2048, 12, 6))) + chunk("id3 ", "~~~~~~")),
     )
-    expect check_wav(each("", "--rate 8 ", "--bits 16 ") + "one.wav") == CommandResult {
+    expect check(each("", "--rate 8 ", "--bits 16 ") + "one.wav") == CommandResult {
       stdout: """
         Chapter    Length  RMS dB  Peak dB  Noise dB  Quietest at  With no gain
         one.wav  0:02.000  -25.33   -24.08    -68.73     0:00.750  RMS too low
@@ -322,7 +327,7 @@ test "each WAV has its own rate and depth" with scenarios {
     write_wav("c.wav", [c], rate: 5, bits: 32)
 
     limits = "--min-rms -23 --max-rms -18 --max-peak -3 --max-noise -40"
-    expect run_command("{limits} a.wav b.wav c.wav") == CommandResult {
+    expect check("a.wav b.wav c.wav", limits) == CommandResult {
       stdout: """
         Chapter    Length  RMS dB  Peak dB  Noise dB  Quietest at  With no gain
         a.wav    0:02.100  -21.66   -20.49    -42.08     0:00.700  passes
@@ -343,7 +348,7 @@ test "the window is rounded up to whole samples at each WAV's own rate" with sce
     pauses = runs([(3, 4096), (2, 10), (1, 40), (3, 4096), (3, 20), (4, 4096)])
     write_wav("six.wav", [pauses], rate: 6)
     write_wav("eight.wav", [pauses], rate: 8)
-    expect check_wav("--window 300ms six.wav eight.wav") == CommandResult {
+    expect check("--window 300ms six.wav eight.wav") == CommandResult {
       stdout: """
         Chapter      Length  RMS dB  Peak dB  Noise dB  Quietest at  With no gain
         six.wav    0:02.666  -20.10   -18.06    -70.31     0:00.500  passes
@@ -361,7 +366,7 @@ test "each channel has its own row and conflicts, and a dead one is silent" with
   with_tool(() => {
     write_wav("one.wav", [spoken(2048, 12, 6), spoken(4096, 100, 12)])
     write_wav("two.wav", [spoken(0, 0, 0), spoken(4096, 12, 2)])
-    expect check_wav("one.wav two.wav") == CommandResult {
+    expect check("one.wav two.wav") == CommandResult {
       exit_code: 1,
       stdout: """
         Chapter            Length  RMS dB  Peak dB  Noise dB  Quietest at  With no gain
@@ -416,7 +421,7 @@ test "a bad WAV stops the run, and its message has the word for its fault" with 
     write_file("one.wav", whole)
     write_file("two.wav", contents)
     for files in ["two.wav", "one.wav two.wav", "two.wav missing"] {
-      expect check_wav(files) == refusal("two.wav: this WAV file is {fault}")
+      expect check(files) == refusal("two.wav: this WAV file is {fault}")
     }
   })
 }
@@ -425,13 +430,13 @@ test "a file with several faults is refused for the first" with scenarios {
   with_tool(() => {
     // This is also shorter than the window.
     write_file("odd.raw", "abc")
-    expect check_wav("--rate 8 --bits 16 odd.raw")
+    expect check("--rate 8 --bits 16 odd.raw")
       == refusal("odd.raw: the file ends partway through a sample. Is --bits right?")
 
     // This is also in floating point.
     data_chunk = chunk("data", encode(phrase()))
     write_file("one.wav", riff(data_chunk + Header { format: 3, bits: 32 }.chunk()))
-    expect check_wav("one.wav") == refusal(
+    expect check("one.wav") == refusal(
       "one.wav: this WAV file is damaged: it needs just one fmt chunk and, later, just one data chunk"
     )
   })
@@ -447,8 +452,8 @@ test "a WAV whose header is still zeros is refused, and so is an empty one" with
     write_wav("one.wav", [speech])
     write_file("two.WAV", List.filled(44, u8(0)) + encode(speech))
     write_file("empty.wav", "")
-    expect check_wav("--rate 8 --bits 16 one.wav two.WAV") == no_signature("two.WAV")
-    expect check_wav("empty.wav") == no_signature("empty.wav")
+    expect check("--rate 8 --bits 16 one.wav two.WAV") == no_signature("two.WAV")
+    expect check("empty.wav") == no_signature("empty.wav")
   })
 }
 
@@ -458,7 +463,7 @@ test "a WAV's name, in any capitals, replaces every refusal of raw audio" with s
     for contents in [copy "RIFF....WAV".bytes, encode([9]), encode(runs([(9, 0), (1, 9)]))] {
       write_file(name, contents)
       for options in ["", "--rate 8", "--rate 8 --bits 16 --skip-padding"] {
-        expect check_wav("{name} {options}") == no_signature(name)
+        expect check("{name} {options}") == no_signature(name)
       }
     }
   })
@@ -469,21 +474,21 @@ test "only the end of the name that's given counts, and only if there's no signa
   with_tool(() => {
     for name in ["wav", "onewav", "one.wave", "one.wav.raw", "book.wav/one"] {
       write_raw(name, narration(speech: 3000, peak: 12_000, noise: 10))
-      expect check(name).exit_code == 0
+      expect check(name, raw_16_bit).exit_code == 0
     }
 
     write_raw("raw.wav", narration(speech: 3000, peak: 12_000, noise: 10))
     file_details.make_symlink("raw.wav", "link")
     file_details.make_symlink("onewav", "link.wav")
-    expect check("link").exit_code == 0
-    expect check("link.wav") == no_signature("link.wav")
+    expect check("link", raw_16_bit).exit_code == 0
+    expect check("link.wav", raw_16_bit) == no_signature("link.wav")
 
     write_file("flac.wav", "fLaC")
     file_details.make_pipe("pipe.wav", 0o600)
-    expect check("flac.wav") == other_format("flac.wav", "a FLAC")
-    expect check("pipe.wav") == not_regular("pipe.wav")
-    expect check("book.wav") == refusal("book.wav: it's a folder")
-    expect check("missing.wav") == refusal("missing.wav: no such file or folder")
+    expect check("flac.wav", raw_16_bit) == other_format("flac.wav", "a FLAC")
+    expect check("pipe.wav", raw_16_bit) == not_regular("pipe.wav")
+    expect check("book.wav", raw_16_bit) == refusal("book.wav: it's a folder")
+    expect check("missing.wav", raw_16_bit) == refusal("missing.wav: no such file or folder")
   })
 }
 
@@ -494,14 +499,14 @@ test "a WAV has to agree with --rate and --bits, and a raw file needs both" with
     write_wav("two.wav", [speech], rate: 10)
     write_raw("raw", speech)
 
-    expect check_wav("--rate 8 one.wav two.wav")
+    expect check("--rate 8 one.wav two.wav")
       == refusal("two.wav: this WAV file's rate is 10 Hz, which isn't what --rate says")
-    expect check_wav("--bits 24 one.wav two.wav")
+    expect check("--bits 24 one.wav two.wav")
       == refusal("one.wav: this WAV file's samples have 16 bits, which isn't what --bits says")
 
     (given, missing) =
       each(("", "--rate and --bits"), ("--bits 16", "--rate"), ("--rate 8", "--bits"))
-    expect check_wav("one.wav raw {given}")
+    expect check("one.wav raw {given}")
       == refusal("raw: this isn't a WAV file, and raw audio needs {missing}")
   })
 }
@@ -511,7 +516,7 @@ test "a raw chapter doesn't take its depth from a WAV" with scenarios {
     speech = phrase()
     write_wav("one.wav", [speech])
     write_raw("two.raw", speech)
-    expect check_wav("--rate 8 one.wav two.raw")
+    expect check("--rate 8 one.wav two.raw")
       == refusal("two.raw: this isn't a WAV file, and raw audio needs --bits")
   })
 }
@@ -523,28 +528,22 @@ test "with no --rate or --bits, the other refusals are the same" with scenarios 
     write_file("flac", "fLaC")
     too_short = "the file is shorter than the --window that noise is measured over"
 
-    expect check_wav("one.wav flac") == other_format("flac", "a FLAC")
-    expect check_wav("one.wav /dev/null") == not_regular("/dev/null")
-    expect check_wav("one.wav missing") == refusal("missing: no such file or folder")
-    expect check_wav("--window 2.001s one.wav") == refusal("one.wav: {too_short}")
-    expect check_wav("--window 1000000h fast.wav") == refusal("fast.wav: {too_short}")
-    expect check_wav("--bits 12 one.wav") == misuse("--bits must be 8, 16, 24 or 32")
-    expect check_wav("--rate 0 one.wav") == misuse("--rate: must be at least 1")
-    expect check_wav("--window 0s one.wav")
+    expect check("one.wav flac") == other_format("flac", "a FLAC")
+    expect check("one.wav /dev/null") == not_regular("/dev/null")
+    expect check("one.wav missing") == refusal("missing: no such file or folder")
+    expect check("--window 2.001s one.wav") == refusal("one.wav: {too_short}")
+    expect check("--window 1000000h fast.wav") == refusal("fast.wav: {too_short}")
+    expect check("--bits 12 one.wav") == misuse("--bits must be 8, 16, 24 or 32")
+    expect check("--rate 0 one.wav") == misuse("--rate: must be at least 1")
+    expect check("--window 0s one.wav")
       == misuse("--window must be longer than zero, and short enough to fit in a file")
   })
-}
-
-// Checks 8-bit files at 8 Hz, where the usual window is four samples.
-fn check_8_bit(arguments: Str, min_rms: Int = -12) -> CommandResult {
-  limits = "--min-rms {min_rms} --max-rms -6 --max-peak -1 --max-noise -35"
-  run_command("--rate 8 --bits 8 {limits} {arguments}")
 }
 
 test "padding hides a noisy room, unless it's skipped" with scenarios {
   with_tool(() => {
     write_raw("one.raw", runs([(4, 0), (4, 5), (4816, 65)]), bits: 8)
-    expect check_8_bit("--skip-padding one.raw") == CommandResult {
+    expect check("--skip-padding one.raw", raw_8_bit) == CommandResult {
       exit_code: 1,
       stdout: """
         Chapter     Length  Start pad   End pad  RMS dB  Peak dB  Noise dB  Quietest at  With no gain
@@ -559,7 +558,7 @@ test "padding hides a noisy room, unless it's skipped" with scenarios {
         """,
     }
 
-    expect check_8_bit("one.raw") == CommandResult {
+    expect check("one.raw", raw_8_bit) == CommandResult {
       stdout: """
         Chapter     Length  RMS dB  Peak dB  Noise dB  Quietest at  With no gain
         one.raw  10:03.000   -5.82    -5.82      -inf     0:00.000  RMS too high
@@ -576,7 +575,8 @@ test "padding hides a noisy room, unless it's skipped" with scenarios {
 test "padding that's shorter than the window is skipped too" with scenarios {
   with_tool(() => {
     write_raw("tail.raw", runs([(4, 3), (2400, 35), (1, 2), (3, 1), (3, 0)]), bits: 8)
-    expect check_8_bit("--skip-padding tail.raw", min_rms: -10) == CommandResult {
+    options = raw_8_bit.replace("--min-rms -12", "--min-rms -10")
+    expect check("--skip-padding tail.raw", options) == CommandResult {
       stdout: """
         Chapter     Length  Start pad   End pad  RMS dB  Peak dB  Noise dB  Quietest at  With no gain
         tail.raw  5:01.375   0:00.000  0:00.375  -11.21   -11.19    -39.65     5:00.500  RMS too low
@@ -594,7 +594,7 @@ test "the quietest stretch may begin where the padding ends, and a tie goes to t
   with_tool(() => {
     write_raw("ends.raw", [0, 1, 0, 0, 1] + runs([(2604, 50)]) + [1, 0, 0, 1, 0, 0], bits: 8)
     write_raw("bare.raw", runs([(4, 50), (4, 1), (4, 50)]), bits: 8)
-    expect check_8_bit("--skip-padding ends.raw bare.raw") == CommandResult {
+    expect check("--skip-padding ends.raw bare.raw", raw_8_bit) == CommandResult {
       stdout: """
         Chapter     Length  Start pad   End pad  RMS dB  Peak dB  Noise dB  Quietest at  With no gain
         ends.raw  5:26.875   0:00.125  0:00.250   -8.11    -8.10    -45.09     0:00.125  passes
@@ -611,7 +611,7 @@ test "the quietest stretch may begin where the padding ends, and a tie goes to t
 test "zeros between sounds aren't padding" with scenarios {
   with_tool(() => {
     write_raw("gap.raw", runs([(4, 0), (8, 50), (4, 0), (4164, 50)]), bits: 8)
-    expect check_8_bit("--skip-padding gap.raw") == CommandResult {
+    expect check("--skip-padding gap.raw", raw_8_bit) == CommandResult {
       stdout: """
         Chapter    Length  Start pad   End pad  RMS dB  Peak dB  Noise dB  Quietest at  With no gain
         gap.raw  8:42.500   0:00.500  0:00.000   -8.10    -8.10      -inf     0:01.500  passes
@@ -630,7 +630,7 @@ test "each channel has its own padding" with scenarios {
     left = runs([(2, 0), (4, 20), (1468, 0x2020)])
     right = runs([(1469, 0x2020), (4, 30), (1, 0)])
     write_wav("two.wav", [left, right])
-    expect check_wav("--skip-padding two.wav") == CommandResult {
+    expect check("--skip-padding two.wav") == CommandResult {
       stdout: """
         Chapter            Length  Start pad   End pad  RMS dB  Peak dB  Noise dB  Quietest at  With no gain
         two.wav (left)   3:04.250   0:00.250  0:00.000  -12.02   -12.01    -64.29     0:00.250  RMS too high
@@ -648,7 +648,7 @@ test "a channel of nothing but zeros has no padding, and is silent" with scenari
   with_tool(() => {
     write_raw("good.raw", runs([(4, 50), (4, 1), (4, 50)]), bits: 8)
     write_raw("dead.raw", runs([(8, 0)]), bits: 8)
-    expect check_8_bit("--skip-padding good.raw dead.raw") == CommandResult {
+    expect check("--skip-padding good.raw dead.raw", raw_8_bit) == CommandResult {
       exit_code: 1,
       stdout: """
         Chapter     Length  Start pad   End pad  RMS dB  Peak dB  Noise dB  Quietest at  With no gain
@@ -673,8 +673,8 @@ test "a copy that ends in zeros shows it in its padding" with scenarios {
     write_raw("bare.raw", bare, bits: 8)
     write_raw("dead.raw", runs([(7, 0)]), bits: 8)
 
-    options = "--rate 7 --bits 8 --min-rms -12 --max-rms -6 --max-peak -1 --max-noise -35"
-    expect run_command("{options} --skip-padding copy.raw bare.raw dead.raw") == CommandResult {
+    options = raw_8_bit.replace("--rate 8", "--rate 7")
+    expect check("--skip-padding copy.raw bare.raw dead.raw", options) == CommandResult {
       exit_code: 1,
       stdout: """
         Chapter     Length  Start pad   End pad  RMS dB  Peak dB  Noise dB  Quietest at  With no gain
@@ -698,7 +698,7 @@ test "each channel shows its own padding, and gets its own warning" with scenari
     left = runs([(3, 0), (4, 12), (9, 4096), (2, 0)])
     right = runs([(1, 0), (4, 4096), (1, 40), (3, 0), (1, 40), (8, 4096)])
     write_wav("two.wav", [left, right])
-    expect check_wav("--skip-padding two.wav") == CommandResult {
+    expect check("--skip-padding two.wav") == CommandResult {
       stdout: """
         Chapter            Length  Start pad   End pad  RMS dB  Peak dB  Noise dB  Quietest at  With no gain
         two.wav (left)   0:02.250   0:00.375  0:00.250  -21.07   -18.06    -68.73     0:00.375  passes
@@ -724,12 +724,14 @@ test "a file with less than a window between a channel's padding is refused" wit
 
     too_short = "is shorter than the --window that noise is measured over"
     too_padded = "the sound between a channel's padding {too_short}"
-    expect check_8_bit("--skip-padding good.raw blip.raw") == refusal("blip.raw: {too_padded}")
-    expect check_wav("--skip-padding left.wav") == refusal("left.wav: {too_padded}")
-    expect check_wav("--skip-padding right.wav") == refusal("right.wav: {too_padded}")
-    expect check_8_bit("--skip-padding short.raw") == refusal("short.raw: the file {too_short}")
-    expect first_noise(check_8_bit("--skip-padding --window 375ms blip.raw")) == "-9.86 at 0:00.500"
-    expect first_noise(check_8_bit("blip.raw")) == "-inf at 0:00.000"
+    expect check("--skip-padding good.raw blip.raw", raw_8_bit) == refusal("blip.raw: {too_padded}")
+    expect check("--skip-padding left.wav") == refusal("left.wav: {too_padded}")
+    expect check("--skip-padding right.wav") == refusal("right.wav: {too_padded}")
+    expect check("--skip-padding short.raw", raw_8_bit)
+      == refusal("short.raw: the file {too_short}")
+    expect first_noise(check("--skip-padding --window 375ms blip.raw", raw_8_bit))
+      == "-9.86 at 0:00.500"
+    expect first_noise(check("blip.raw", raw_8_bit)) == "-inf at 0:00.000"
   })
 }
 
@@ -737,7 +739,7 @@ test "an 8-bit WAV is padded with 128, and a byte of 0 is sound" with scenarios 
   with_tool(() => {
     samples = runs([(4, 128), (1, 0), (4, 129), (1, 0), (4, 128)])
     write_file("one.wav", Header { bits: 8 }.file(encode(samples, bits: 8)))
-    expect first_noise(check_wav("--skip-padding one.wav")) == "-42.08 at 0:00.625"
+    expect first_noise(check("--skip-padding one.wav")) == "-42.08 at 0:00.625"
   })
 }
 
@@ -746,7 +748,7 @@ test "the RMS counts the padding even if it's skipped, since the file is deliver
   with_tool(() => {
     // The sound alone is at -9.86 dB, and would pass with no gain.
     write_raw("one.raw", runs([(18, 0), (4, 50), (4, 1), (4, 50), (18, 0)]), bits: 8)
-    expect check_8_bit("--skip-padding one.raw") == CommandResult {
+    expect check("--skip-padding one.raw", raw_8_bit) == CommandResult {
       stdout: """
         Chapter    Length  Start pad   End pad  RMS dB  Peak dB  Noise dB  Quietest at  With no gain
         one.raw  0:06.000   0:02.250  0:02.250  -15.88    -8.10    -42.08     0:02.750  RMS too low
@@ -762,7 +764,8 @@ test "the RMS counts the padding even if it's skipped, since the file is deliver
 test "--skip-padding is in the help, and takes no value" with scenarios {
   with_tool(() => {
     expect run_command("--help").stdout.contains("--skip-padding ")
-    expect check("--skip-padding=yes one") == misuse("--skip-padding doesn't take a value")
+    expect check("--skip-padding=yes one", raw_16_bit)
+      == misuse("--skip-padding doesn't take a value")
   })
 }
 
@@ -773,7 +776,7 @@ test "a quietest stretch that's more than half zeros, but not all, gets a warnin
     write_raw("half.raw", speech + [2, 0, 0, 2] + speech, bits: 8)
     write_raw("gated.raw", speech + [0, 0, 0, 0] + speech, bits: 8)
     write_raw("start.raw", runs([(3, 0), (1, 3), (8, 50)]), bits: 8)
-    expect check_8_bit("muted.raw half.raw gated.raw start.raw") == CommandResult {
+    expect check("muted.raw half.raw gated.raw start.raw", raw_8_bit) == CommandResult {
       stdout: """
         Chapter      Length  RMS dB  Peak dB  Noise dB  Quietest at  With no gain
         muted.raw  0:01.875  -10.81    -8.10    -36.06     0:00.625  passes
@@ -799,8 +802,8 @@ test "the zeros needn't be adjacent, and only those in the reported stretch coun
     write_raw("elsewhere.raw", speech + [0, 0, 0, 0] + speech + [5, 5, 5, 5, 5] + speech, bits: 8)
     write_raw("tie.raw", speech + [1, 1, 0, 1, 1] + speech + [0, 0, 2, 0, 0] + speech, bits: 8)
 
-    options = "--rate 10 --bits 8 --min-rms -12 --max-rms -6 --max-peak -1 --max-noise -35"
-    expect run_command("{options} apart.raw elsewhere.raw tie.raw") == CommandResult {
+    options = raw_8_bit.replace("--rate 8", "--rate 10")
+    expect check("apart.raw elsewhere.raw tie.raw", options) == CommandResult {
       exit_code: 1,
       stdout: """
         Chapter          Length  RMS dB  Peak dB  Noise dB  Quietest at  With no gain
@@ -826,19 +829,16 @@ test "a warning spells a name as its row does, and an 8-bit WAV's zero is 128" w
   with_tool(() => {
     write_file("a\u{1b}b", Header { bits: 8 }.file([128, 128, 129, 128]))
     write_file("loud", Header { bits: 8 }.file([0, 0, 1, 0]))
-    lines = check_wav("a\u{1b}b loud").stdout.lines().map(line => copy line)
+    lines = check("a\u{1b}b loud").stdout.lines().map(line => copy line)
     expect lines[1].starts_with(`a\x1bb `)
     expect lines[3..5]
       == [`a\x1bb: the quietest stretch is mostly zeros, so the room may be noisier.`, ""]
   })
 }
 
+// A few milliseconds of audio, written as text, and the options that suit it.
 const sound = "dddddddd!!!!dddddddd"
-
-// Checks files that hold a few milliseconds of audio, written as text.
-fn check_text(arguments: Str) -> CommandResult {
-  run_command("--rate 1000 --min-rms -23 --max-rms -18 --max-peak -3 {arguments}")
-}
+const raw_text = "--rate 1000 --min-rms -23 --max-rms -18 --max-peak -3"
 
 fn other_format(name: Str, kind: Str) -> CommandResult {
   refusal("{name}: this is {kind} file, and its header would be measured as sound")
@@ -858,7 +858,7 @@ test "a file in another format is refused, and the format is named" with scenari
 
   with_tool(() => {
     write_file("one.raw", contents)
-    expect check_text("{options} --max-noise -20 one.raw") == other_format("one.raw", kind)
+    expect check("{options} --max-noise -20 one.raw", raw_text) == other_format("one.raw", kind)
   })
 }
 
@@ -867,13 +867,13 @@ test "a file in another format stops the run, and the first is reported" with sc
   with_tool(() => {
     write_file("one.raw", sound)
     write_file("two.raw", "FORM1234AIFF{sound}")
-    expect check_text("{options} one.raw two.raw") == other_format("two.raw", "an AIFF")
-    expect check_text("{options} two.raw /dev/null") == other_format("two.raw", "an AIFF")
-    expect check_text("{options} /dev/null two.raw") == not_regular("/dev/null")
+    expect check("{options} one.raw two.raw", raw_text) == other_format("two.raw", "an AIFF")
+    expect check("{options} two.raw /dev/null", raw_text) == other_format("two.raw", "an AIFF")
+    expect check("{options} /dev/null two.raw", raw_text) == not_regular("/dev/null")
 
     write_file("one.raw", "OggSftyp{sound}")
     write_file("two.raw", "FORM1234AIFC{sound}")
-    expect check_text("{options} one.raw two.raw") == other_format("one.raw", "an Ogg")
+    expect check("{options} one.raw two.raw", raw_text) == other_format("one.raw", "an Ogg")
   })
 }
 
@@ -888,7 +888,7 @@ test "a file that only resembles another format is measured, whatever its name" 
     write_file("g.caf", "caf")
 
     files = "a.aiff b.w64 c.mp3 d.flac e.ogg f.m4b g.caf"
-    expect check_text("--bits 8 --window 2ms --max-noise -15 {files}") == CommandResult {
+    expect check("--bits 8 --window 2ms --max-noise -15 {files}", raw_text) == CommandResult {
       stdout: """
         Chapter    Length  RMS dB  Peak dB  Noise dB  Quietest at  With no gain
         a.aiff   0:00.032   -3.69    -2.08    -11.71     0:00.020  RMS too high, peak too high, noise too high
@@ -914,7 +914,7 @@ test "a bad file stops the run wherever it's named, and the first is reported" w
     write_file("odd", "fifteen bytes..")
 
     for files in ["folder one one", "one folder one", "one one folder", "one folder odd"] {
-      expect check(files) == refusal("folder: it's a folder")
+      expect check(files, raw_16_bit) == refusal("folder: it's a folder")
     }
   })
 }
@@ -933,10 +933,10 @@ test "a pipe or a device is refused wherever it's named, and so is a link to one
     file_details.make_symlink("/dev/audio", "device_link")
 
     for files in ["{name}", "{name} one", "one {name}", "one {name} missing"] {
-      expect check(files) == not_regular(name)
+      expect check(files, raw_16_bit) == not_regular(name)
     }
 
-    expect check("missing {name}") == refusal("missing: no such file or folder")
+    expect check("missing {name}", raw_16_bit) == refusal("missing: no such file or folder")
   })
 }
 
@@ -947,9 +947,9 @@ test "a link is taken for what it leads to" with scenarios {
     file_details.make_symlink("folder", "to_folder")
     file_details.make_symlink("missing", "to_nothing")
 
-    expect verdict(check("to_file")) == verdict(check("folder/one"))
-    expect check("to_folder") == refusal("to_folder: it's a folder")
-    expect check("to_nothing") == refusal("to_nothing: no such file or folder")
+    expect verdict(check("to_file", raw_16_bit)) == verdict(check("folder/one", raw_16_bit))
+    expect check("to_folder", raw_16_bit) == refusal("to_folder: it's a folder")
+    expect check("to_nothing", raw_16_bit) == refusal("to_nothing: no such file or folder")
   })
 }
 
@@ -970,7 +970,7 @@ fn check_with_faults(
   disk.files["soft"] = stored(List.filled(10, u8(0)) + List.filled(20_000, u8(5)), is_wav)
   disk.files["loud"] = stored(List.filled(10, u8(0)) + List.filled(20_000, u8(50)), is_wav)
   disk.failing_calls = failing_calls
-  env.arguments = "{format} {usual_limits} soft loud".words().map(word => copy word)
+  env.arguments = "{raw_16_bit} soft loud".words().map(word => copy word)
   stdout.lost = loses_output
 
   exit_code = with Fs, Disk, FileInfo, FileControl = edit disk,
@@ -985,34 +985,16 @@ fn check_with_faults(
   CommandResult { exit_code, stdout: stdout.out.utf8_lossy(), stderr }
 }
 
-test "a disk that fails at any point gives no verdict" {
-  whole = check_with_faults()
-  expect whole.exit_code == 1
+test "a disk that fails at any point gives no verdict, and a WAV isn't blamed for it" {
+  is_wav = each(false, true)
+  whole = check_with_faults(is_wav: is_wav)
+  expect whole.exit_code == 1 and whole == check_with_faults()
 
   // Each file is read, and then each is checked for changes. The later calls here are never made,
   // so those runs are whole. So is one where the library can't see a file's kind before it opens
   // it, since it looks again afterward.
   var outcomes =
-    List.filled_by(30, call => call).map(call => check_with_faults(failing_calls: [call]))
-  outcomes.dedup()
-  expect outcomes == [
-    refusal("soft: the system reported an error"),
-    whole,
-    refusal("soft: the system reported an error"),
-    refusal("loud: the system reported an error"),
-    whole,
-    refusal("loud: the system reported an error"),
-    refusal("soft: the system reported an error"),
-    refusal("loud: the system reported an error"),
-    whole,
-  ]
-}
-
-test "a disk that fails as a WAV is read gives no verdict, and the file isn't blamed" {
-  whole = check_with_faults(is_wav: true)
-  expect whole == check_with_faults()
-
-  var outcomes = List.filled_by(50, call => check_with_faults(failing_calls: [call], is_wav: true))
+    List.filled_by(50, call => check_with_faults(failing_calls: [call], is_wav: is_wav))
   outcomes.dedup()
   expect outcomes == [
     refusal("soft: the system reported an error"),
@@ -1039,7 +1021,7 @@ test "a chapter that's still being exported gets no verdict" with scenarios {
     (result, _) = sim.pause_at_file_operation(
       6,  // This is partway through the file.
       1m,
-      () => check("one"),
+      () => check("one", raw_16_bit),
       _ => main_host().edit_disk(disk => disk.write_file("one", long_chapter() + click)),
     )
 
@@ -1078,7 +1060,7 @@ test "a verdict is never on a chapter that changed while the book was being read
       (result, was_changed) = sim.pause_at_file_operation(
         operation,
         1m,
-        () => check("one two"),
+        () => check("one two", raw_16_bit),
         _ => {
           is_reading = main_host().edit_disk(disk => disk.open_count() > 0)
           if is_reading { change.apply(name, is_wav) }
@@ -1096,7 +1078,7 @@ test "a verdict is never on a chapter that changed while the book was being read
       }
 
       // Any other result is the one that the files give now that they're still.
-      expect result == check("one two")
+      expect result == check("one two", raw_16_bit)
     }
 
     expect changed_runs > 0
@@ -1112,44 +1094,41 @@ test "a report that can't be written has its own exit code" {
 
 test "a wrong format is refused" with scenarios {
   with_tool(() => {
-    expect run_command("--rate 10 --bits 12 {usual_limits} one")
-      == misuse("--bits must be 8, 16, 24 or 32")
-    expect run_command("--rate 0 --bits 16 {usual_limits} one")
-      == misuse("--rate: must be at least 1")
-    expect check("--window 0s one")
+    expect check("--rate 10 --bits 12 one") == misuse("--bits must be 8, 16, 24 or 32")
+    expect check("--rate 0 --bits 16 one") == misuse("--rate: must be at least 1")
+    expect check("--window 0s one", raw_16_bit)
       == misuse("--window must be longer than zero, and short enough to fit in a file")
-    expect check("") == misuse("too few arguments for FILE...: expected at least 1")
+    expect check("", raw_16_bit) == misuse("too few arguments for FILE...: expected at least 1")
   })
 }
 
 test "a wrong limit is refused, and never rounded" with scenarios {
   with_tool(() => {
-    others = "{format} --max-rms -18 --max-noise -60 one"
-    expect run_command("{others} --min-rms -17 --max-peak -3")
-      == misuse("--min-rms is above --max-rms")
-    expect run_command("{others} --min-rms -23 --max-peak 3")
+    others = "--rate 10 --bits 16 --max-rms -18 --max-noise -60 one"
+    expect check("--min-rms -17 --max-peak -3", others) == misuse("--min-rms is above --max-rms")
+    expect check("--min-rms -23 --max-peak 3", others)
       == misuse("--max-peak: must be from -1000 to 0 dB")
-    expect run_command("{others} --min-rms -23 --max-peak -3.004")
+    expect check("--min-rms -23 --max-peak -3.004", others)
       == misuse("--max-peak has to be a number with at most 2 decimal places")
-    expect run_command("{others} --min-rms -23") == misuse("--max-peak is needed")
+    expect check("--min-rms -23", others) == misuse("--max-peak is needed")
   })
 }
 
 test "a second limit doesn't replace the first" with scenarios {
   with_tool(() => {
     write_wav("one.wav", [phrase(noise: 104)])
-    expect check_wav("one.wav").exit_code == 1
-    expect check_wav("--max-noise -45 one.wav") == misuse("--max-noise was given twice")
+    expect check("one.wav").exit_code == 1
+    expect check("--max-noise -45 one.wav") == misuse("--max-noise was given twice")
   })
 }
 
 test "no option that takes a value may be given twice, even with the same value" with scenarios {
-  words = "{format} {usual_limits} --window 500ms".words().map(word => copy word)
+  words = "{raw_16_bit} --window 500ms".words().map(word => copy word)
   with_tool(() => {
     write_raw("one", narration(speech: 3000, peak: 12_000, noise: 10))
     for at in 0..words.size by 2 {
       for joint in [" ", "="] {
-        expect check("--window 500ms one {words[at]}{joint}{words[at + 1]}")
+        expect check("--window 500ms one {words[at]}{joint}{words[at + 1]}", raw_16_bit)
           == misuse("{words[at]} was given twice")
       }
     }
@@ -1161,10 +1140,10 @@ test "--skip-padding or a file may be repeated" with scenarios {
     speech = phrase()
     write_raw("one.wav.raw", speech)
     write_wav("two.raw", [speech])
-    expect verdict(check_wav("two.raw two.raw")) == verdict(check_wav("two.raw"))
+    expect verdict(check("two.raw two.raw")) == verdict(check("two.raw"))
 
     options = "--rate 8 --bits 16 --skip-padding --skip-padding"
-    expect check_wav("{options} one.wav.raw two.raw") == CommandResult {
+    expect check("{options} one.wav.raw two.raw") == CommandResult {
       stdout: """
         Chapter        Length  Start pad   End pad  RMS dB  Peak dB  Noise dB  Quietest at  With no gain
         one.wav.raw  0:01.500   0:00.000  0:00.000  -19.82   -18.06    -68.73     0:00.500  passes
