@@ -1,8 +1,8 @@
 import random
 import system { FakeDisk }
 import ./decibels { Ratio }
-import ./meter { Window }
 import ./pcm { Depth }
+import ./timing { Window }
 import ./wav_files { Header, chunk, riff }
 
 with Fs, Disk, FileInfo, FileControl = FakeDisk.new()

@@ -1,11 +1,12 @@
 // A measured channel of sound, which is what the limits judge and the report shows.
 
 import ./decibels { Level, Ratio }
-import ./meter {
-  Measurement, Meter, Padding, energy_of, is_peak, is_quietest, is_skipped, noise_length, zeros_in,
-}
+import ./meter { Measurement, Meter, is_quietest }
+import ./padding { Padding, is_skipped, noise_length }
 import ./pcm { Depth, Sample }
+import ./ring { zeros_in }
 import ./timing { SampleRate }
+import ./totals { energy_of, is_peak }
 
 // The measurements of one channel, since each counts as a chapter.
 pub data Chapter {
@@ -48,23 +49,23 @@ pub spec fn is_measured(chapter: Chapter, depth: Depth, window: Int, skips_paddi
 
 // Returns none if the samples, less any padding that's skipped, don't fill a window.
 pub fn Chapter.from_meter(meter: Meter, depth: Depth, rate: SampleRate) -> Chapter? {
-  claim (result is none) == (noise_length(meter.heard, meter.skips_padding) < meter.window)
+  claim (result is none) == (noise_length(meter.heard, meter.skips_padding) < meter.window())
   claim if result is some(chapter) {
     chapter.samples == meter.heard
       and chapter.rate == rate
-      and is_measured(chapter, depth, meter.window, meter.skips_padding)
+      and is_measured(chapter, depth, meter.window(), meter.skips_padding)
   }
 
   Measurement { count, energy, peak, quietest, padding } = try meter.measurement()
   Chapter {
     rms: rms_level(energy, count, depth),
     peak: rms_level(i128(peak) * peak, 1, depth),
-    noise: rms_level(quietest.energy, meter.window, depth),
+    noise: rms_level(quietest.energy, meter.window(), depth),
     rate,
     sample_count: count,
     padding,
     quietest_start: quietest.start,
-    is_mostly_zeros: meter.window / 2 < quietest.zeros < meter.window,
+    is_mostly_zeros: meter.window() / 2 < quietest.zeros < meter.window(),
     samples: meter.heard,
   }
 }

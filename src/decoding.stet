@@ -25,7 +25,7 @@ pub spec fn have_also_heard(
 pub fn add_blocks(edit meters: List<Meter>, bytes: [u8], encoding: Encoding) {
   require meters.size == encoding.channels, bytes.size % encoding.block_size() == 0
   claim meters.size == old meters.size and every channel, meter in meters {
-    meter.window == (old meters)[channel].window
+    meter.window() == (old meters)[channel].window()
       and meter.skips_padding == (old meters)[channel].skips_padding
   }
 
@@ -37,9 +37,9 @@ pub fn add_blocks(edit meters: List<Meter>, bytes: [u8], encoding: Encoding) {
 // Adds one channel's sample from each block in `bytes`.
 fn add_samples(edit meter: Meter, bytes: [u8], encoding: Encoding, channel: Int) {
   require 0 <= channel < encoding.channels, bytes.size % encoding.block_size() == 0
-  claim meter.window == old meter.window and meter.skips_padding == old meter.skips_padding
+  claim meter.window() == old meter.window() and meter.skips_padding == old meter.skips_padding
   claim (old meter.heard).is_prefix_of(meter.heard)
-  claim pcm.encodes(bytes, encoding, channel, meter.heard[old meter.count..])
+  claim pcm.encodes(bytes, encoding, channel, meter.heard[old meter.heard.size..])
 
   // Each arm gets its own copy of the loop. A single loop that chose at each sample was slower.
   match encoding.depth {
@@ -61,17 +61,18 @@ inline fn add_each(
 ) {
   require 0 <= channel < encoding.channels, bytes.size % encoding.block_size() == 0
   proved require depth == encoding.depth and is_unsigned == encoding.is_unsigned
-  claim meter.window == old meter.window and meter.skips_padding == old meter.skips_padding
+  claim meter.window() == old meter.window() and meter.skips_padding == old meter.skips_padding
   claim (old meter.heard).is_prefix_of(meter.heard)
-  claim pcm.encodes(bytes, encoding, channel, meter.heard[old meter.count..])
+  claim pcm.encodes(bytes, encoding, channel, meter.heard[old meter.heard.size..])
 
   block_size = encoding.block_size()
   var at = channel * depth.bytes
   while at <= bytes.size - depth.bytes {
-    invariant at == (meter.count - old meter.count) * block_size + channel * depth.bytes
-    invariant (meter.count - old meter.count) * block_size <= bytes.size
-    invariant every i in 0..meter.count - old meter.count {
-      meter.heard[old meter.count + i] == pcm.sample_in(bytes, encoding, channel, i * block_size)
+    invariant at == (meter.heard.size - old meter.heard.size) * block_size + channel * depth.bytes
+    invariant (meter.heard.size - old meter.heard.size) * block_size <= bytes.size
+    invariant every i in 0..meter.heard.size - old meter.heard.size {
+      meter.heard[old meter.heard.size + i]
+        == pcm.sample_in(bytes, encoding, channel, i * block_size)
     }
 
     meter.add(if is_unsigned { pcm.from_unsigned(bytes[at]) } else { depth.sample_at(bytes, at) })

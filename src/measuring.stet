@@ -5,10 +5,11 @@ part proofs/measuring
 import io
 import ./chapter { Chapter, is_measured }
 import ./decoding { add_blocks, have_also_heard, have_heard }
-import ./meter { Meter, Window, noise_length }
+import ./meter { Meter }
+import ./padding { noise_length }
 import ./pcm { Depth, Encoding, Sample }
 import ./refusals { Unusable }
-import ./timing { SampleRate }
+import ./timing { SampleRate, Window }
 
 // What the command line says about how to measure a file.
 pub data Settings {
@@ -137,7 +138,7 @@ fn channels_from_meters(
   require meters.size == encoding.channels
   proved require timing.is_valid_window(settings.window, rate)
   proved require every meter in meters {
-    timing.is_window_of(meter.window, settings.window, rate)
+    timing.is_window_of(meter.window(), settings.window, rate)
       and meter.skips_padding == settings.skips_padding
   }
 
@@ -162,6 +163,6 @@ fn channels_from_meters(
     }
   }
 
-  if meters.any(meter => meter.count < meter.window) { fail Unusable.too_short }
+  if meters.any(meter => not meter.fills_window()) { fail Unusable.too_short }
   meters.map(meter => Chapter.from_meter(meter, encoding.depth, rate) else fail Unusable.too_padded)
 }

@@ -1,6 +1,7 @@
 // Converts between times and numbers of samples.
 
-import ./meter { Window }
+// The number of samples in the stretch that the noise floor is measured over.
+pub type Window = Int where it >= 1
 
 pub type SampleRate = Int where it >= 1, "must be at least 1"
 

@@ -9,7 +9,7 @@ spec fn are_set_up(
   settings: Settings,
 ) -> Bool {
   meters.size == encoding.channels and every meter in meters {
-    meter.window == window and meter.skips_padding == settings.skips_padding
+    meter.window() == window and meter.skips_padding == settings.skips_padding
   }
 }
 
