@@ -58,12 +58,13 @@ pub spec fn is_measurement_table(
   }
 }
 
+// The name and the status are aligned left, and the times and levels between them right.
 spec fn alignments(shows_padding: Bool) -> [unicode.Align] {
   if shows_padding {
-    return [:left, :right, :right, :right, :right, :right, :right, :right]
+    return [:left, :right, :right, :right, :right, :right, :right, :right, :left]
   }
 
-  [:left, :right, :right, :right, :right, :right]
+  [:left, :right, :right, :right, :right, :right, :left]
 }
 
 pub spec fn are_chapter_rows(

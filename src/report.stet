@@ -11,6 +11,19 @@ import ./timing { clock_time }
 // What to print, and whether it recommends a gain.
 pub data Report { has_gain: Bool, text: Text }
 
+// The columns of the table of measurements, from left to right.
+table Column  | heading: Str   | alignment: unicode.Align | is_padding: Bool {
+  chapter     | "Chapter"      | :left                    | false
+  length      | "Length"       | :right                   | false
+  start_pad   | "Start pad"    | :right                   | true
+  end_pad     | "End pad"      | :right                   | true
+  rms         | "RMS dB"       | :right                   | false
+  peak        | "Peak dB"      | :right                   | false
+  noise       | "Noise dB"     | :right                   | false
+  quietest_at | "Quietest at"  | :right                   | false
+  status      | "With no gain" | :left                    | false
+}
+
 // `names` has the name of each chapter, in the same order.
 pub fn of(names: [Text], book: [Chapter], limits: Limits, shows_padding: Bool) -> Report {
   require names.size == book.size
@@ -28,14 +41,15 @@ fn measurements(names: [Text], book: [Chapter], limits: Limits, shows_padding: B
   require names.size == book.size
   claim promises.is_measurement_table(result.bytes, names, book, limits, shows_padding)
 
-  var rows: List<List<Text>> = [headings(shows_padding)]
+  columns = Column.all.filter(column => shows_padding or not column.is_padding)
+  var rows: List<List<Text>> = [columns.map(column => copy column.heading)]
   for index, measured in book {
     invariant promises.are_chapter_rows(rows, names, book[..index], limits, shows_padding)
 
-    rows.push(chapter_row(names[index], measured, limits, shows_padding))
+    rows.push(columns.map(column => column.cell(names[index], measured, limits)))
   }
 
-  var text = unicode.format_table(rows, alignments(shows_padding))
+  var text = unicode.format_table(rows, columns.map(column => column.alignment))
   if book.any(measured => measured.noise.rounded is none) {
     text.add(
       "A noise floor of -inf is pure silence. It passes, but says nothing of the room's noise.\n"
@@ -43,19 +57,6 @@ fn measurements(names: [Text], book: [Chapter], limits: Limits, shows_padding: B
   }
 
   text + warnings(names, book)
-}
-
-fn headings(shows_padding: Bool) -> List<Text> {
-  var row: List<Text> = ["Chapter", "Length"]
-  if shows_padding { row.append(["Start pad", "End pad"]) }
-  row + ["RMS dB", "Peak dB", "Noise dB", "Quietest at", "With no gain"]
-}
-
-// The times and levels are aligned right.
-fn alignments(shows_padding: Bool) -> List<unicode.Align> {
-  var columns: List<unicode.Align> = [:left, :right, :right, :right, :right, :right]
-  if shows_padding { columns.append([:right, :right]) }
-  columns
 }
 
 fn warnings(names: [Text], book: [Chapter]) -> Text {
@@ -74,23 +75,18 @@ fn warnings(names: [Text], book: [Chapter]) -> Text {
   text
 }
 
-fn chapter_row(name: Str, measured: Chapter, limits: Limits, shows_padding: Bool) -> List<Text> {
-  claim promises.is_chapter_row(result, name, measured, limits, shows_padding)
-
-  var row: List<Text> = [name, clock_time(measured.sample_count, measured.rate)]
-  if shows_padding {
-    row.push(clock_time(measured.padding.at_start, measured.rate))
-    row.push(clock_time(measured.padding.at_end, measured.rate))
+fn Column.cell(self, name: Str, measured: Chapter, limits: Limits) -> Text {
+  match self {
+    :chapter => name
+    :length => clock_time(measured.sample_count, measured.rate)
+    :start_pad => clock_time(measured.padding.at_start, measured.rate)
+    :end_pad => clock_time(measured.padding.at_end, measured.rate)
+    :rms => reading_text(limits.readings(measured).rms)
+    :peak => reading_text(limits.readings(measured).peak)
+    :noise => reading_text(limits.readings(measured).noise)
+    :quietest_at => clock_time(measured.quietest_start, measured.rate)
+    :status => status_text(measured, limits)
   }
-
-  readings = limits.readings(measured)
-  row + [
-    reading_text(readings.rms),
-    reading_text(readings.peak),
-    reading_text(readings.noise),
-    clock_time(measured.quietest_start, measured.rate),
-    status_text(measured, limits),
-  ]
 }
 
 fn reading_text(reading: Decibels?) -> Text {
