@@ -2,17 +2,15 @@
 
 import file_details
 import io
-import ./chapter { Chapter }
+import ./channel { Channel, Channels }
 import ./formats
-import ./measuring {
-  Channels, Settings, are_channels_in, are_measured, measure, problem_with_sound,
-}
+import ./measuring { Settings, are_channels_in, are_measured, measure, problem_with_sound }
 import ./pcm { Encoding }
 import ./refusals { Unusable }
 import ./wav { Fault }
 
 // Says that these are the measurements of each channel of a file with these contents.
-pub spec fn are_channels_of(channels: [Chapter], contents: [u8], settings: Settings) -> Bool {
+pub spec fn are_channels_of(channels: [Channel], contents: [u8], settings: Settings) -> Bool {
   if formats.format_of(contents) is some(:wav) {
     are_wav_channels(channels, contents, settings)
   } else {
@@ -22,7 +20,7 @@ pub spec fn are_channels_of(channels: [Chapter], contents: [u8], settings: Setti
   }
 }
 
-spec fn are_wav_channels(channels: [Chapter], contents: [u8], settings: Settings) -> Bool {
+spec fn are_wav_channels(channels: [Channel], contents: [u8], settings: Settings) -> Bool {
   wav.layout_of(contents) returns layout
     and are_channels_in(
       channels,

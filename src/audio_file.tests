@@ -12,25 +12,25 @@ fn raw(depth: Depth, window: Window) -> Settings {
   Settings { rate: 1000, depth, window: Duration.from_ms(window) }
 }
 
-fn read_bytes(bytes: [u8], depth: Depth, window: Window) -> Chapter {
+fn read_bytes(bytes: [u8], depth: Depth, window: Window) -> Channel {
   Fs.files["chapter"] = bytes
   [only] = read("chapter", raw(depth, window)) else panic("a raw chapter has one channel")
   only
 }
 
 test "levels are relative to the largest sample" {
-  chapter = read_bytes([127, 0, 1, 0xff], :bits_8, 2)
-  expect chapter.rms.ratio == Ratio { energy: 127 * 127 + 2, full_scale: 4 * 127 * 127 }
-  expect chapter.peak.ratio == Ratio { energy: 127 * 127, full_scale: 127 * 127 }
-  expect chapter.noise.ratio == Ratio { energy: 1, full_scale: 2 * 127 * 127 }
-  expect chapter.sample_count == 4 and chapter.quietest_start == 1
+  channel = read_bytes([127, 0, 1, 0xff], :bits_8, 2)
+  expect channel.rms.ratio == Ratio { energy: 127 * 127 + 2, full_scale: 4 * 127 * 127 }
+  expect channel.peak.ratio == Ratio { energy: 127 * 127, full_scale: 127 * 127 }
+  expect channel.noise.ratio == Ratio { energy: 1, full_scale: 2 * 127 * 127 }
+  expect channel.sample_count == 4 and channel.quietest_start == 1
 }
 
-test "a chapter keeps its rate, and its window follows it" {
+test "a channel keeps its rate, and its window follows it" {
   Fs.files["chapter"] = [9, 1, 1, 1, 9]
   (rate, window) = each((2, 1), (3, 2), (6, 3))
-  chapter = read("chapter", Settings { rate, depth: :bits_8, window: 500ms })[0]
-  expect chapter.rate == rate and chapter.noise.ratio.energy == window
+  channel = read("chapter", Settings { rate, depth: :bits_8, window: 500ms })[0]
+  expect channel.rate == rate and channel.noise.ratio.energy == window
 }
 
 test "samples and stretches may straddle the reader's chunks" {
@@ -40,10 +40,10 @@ test "samples and stretches may straddle the reader's chunks" {
     bytes.extend(if 1360 <= i < 1370 { [1, 1, 0] } else { [0, 0, 1] })
   }
 
-  chapter = read_bytes(bytes, :bits_24, 10)
-  expect chapter.sample_count == 3000 and chapter.quietest_start == 1360
-  expect chapter.noise.ratio.energy == 10 * 257 * 257
-  expect chapter.rms.ratio.energy == 10 * 257 * 257 + 2990 * 65_536 * 65_536
+  channel = read_bytes(bytes, :bits_24, 10)
+  expect channel.sample_count == 3000 and channel.quietest_start == 1360
+  expect channel.noise.ratio.energy == 10 * 257 * 257
+  expect channel.rms.ratio.energy == 10 * 257 * 257 + 2990 * 65_536 * 65_536
 }
 
 test "each channel is measured by itself" {
@@ -161,7 +161,7 @@ test "a file is measured just if it's whole samples that fill the window" {
 }
 
 // Everything that the report is made from.
-fn Chapter.figures(self) -> (Ratio, Ratio, Ratio, Int, Int, Int) {
+fn Channel.figures(self) -> (Ratio, Ratio, Ratio, Int, Int, Int) {
   (@rms.ratio, @peak.ratio, @noise.ratio, @rate, @sample_count, @quietest_start)
 }
 

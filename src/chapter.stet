@@ -1,78 +1,32 @@
-// A measured channel of sound, which is what the limits judge and the report shows.
+// A chapter is a measured channel with a name. It's what the limits judge and the report shows, and
+// a *book* is a list of them.
 
-import ./decibels { Level, Ratio }
-import ./meter { Measurement, Meter, is_quietest }
-import ./padding { Padding, is_skipped, noise_length }
-import ./pcm { Depth, Sample }
-import ./ring { zeros_in }
-import ./timing { SampleRate }
-import ./totals { energy_of, is_peak }
+import ./channel { Channel, Channels }
 
-// The measurements of one channel, since each counts as a chapter.
-pub data Chapter {
-  rms: Level,
-  peak: Level,
-  noise: Level,
-  rate: SampleRate,
-  sample_count: Int,
-  padding: Padding,
-  quietest_start: Int,    // The first sample of the stretch that `noise` is the level of.
-  is_mostly_zeros: Bool,  // Whether more than half of that stretch's samples are zero, but not all.
-  samples: ProofOnly<List<Sample>>,
-} where sample_count >= 0 and quietest_start >= 0
+pub data Chapter { name: Text, measured: Channel }
 
-// Says that `level` is the RMS of `count` samples whose squares add up to `energy`.
-pub spec fn is_rms(level: Level, energy: Int, count: Int, depth: Depth) -> Bool {
-  level.ratio.energy == energy and level.ratio.full_scale == count * depth.largest * depth.largest
+// Says that `chapter` is the channel at `index`, of those in the file with this name.
+pub spec fn is_chapter_of(
+  chapter: Chapter,
+  file_name: Str,
+  channels: Channels,
+  index: Int,
+) -> Bool {
+  require 0 <= index < channels.size
+
+  side = if channels.size == 1 { "" } else if index == 0 { " (left)" } else { " (right)" }
+  identical(chapter.measured, channels[index])
+    and chapter.name.bytes == file_name.bytes + side.bytes
 }
 
-spec fn are_mostly_zeros(samples: [Sample]) -> Bool {
-  2 * zeros_in(samples) > samples.size and any sample in samples { sample != 0 }
-}
+// Each of a file's channels counts as a chapter.
+pub fn chapters_of(file_name: Str, channels: Channels) -> List<Chapter> {
+  claim result.size == channels.size
+  claim every index, chapter in result { is_chapter_of(chapter, file_name, channels, index) }
 
-// Says that the chapter's levels are those of its samples.
-pub spec fn is_measured(chapter: Chapter, depth: Depth, window: Int, skips_padding: Bool) -> Bool {
-  samples = chapter.samples
-  chapter.sample_count == samples.size
-    and is_skipped(chapter.padding, samples, skips_padding)
-    and is_rms(chapter.rms, energy_of(samples), samples.size, depth)
-    and (any peak: Int {
-      peak >= 0 and is_peak(peak, samples) and is_rms(chapter.peak, peak * peak, 1, depth)
-    })
-    and is_rms(chapter.noise, chapter.noise.ratio.energy, window, depth)
-    and is_quietest(
-      chapter.quietest_start, chapter.noise.ratio.energy, samples, window, skips_padding,
-    )
-    and chapter.is_mostly_zeros
-      == are_mostly_zeros(samples[chapter.quietest_start..chapter.quietest_start + window])
-}
-
-// Returns none if the samples, less any padding that's skipped, don't fill a window.
-pub fn Chapter.from_meter(meter: Meter, depth: Depth, rate: SampleRate) -> Chapter? {
-  claim (result is none) == (noise_length(meter.heard, meter.skips_padding) < meter.window())
-  claim if result is some(chapter) {
-    chapter.samples == meter.heard
-      and chapter.rate == rate
-      and is_measured(chapter, depth, meter.window(), meter.skips_padding)
-  }
-
-  Measurement { count, energy, peak, quietest, padding } = try meter.measurement()
-  Chapter {
-    rms: rms_level(energy, count, depth),
-    peak: rms_level(i128(peak) * peak, 1, depth),
-    noise: rms_level(quietest.energy, meter.window(), depth),
-    rate,
-    sample_count: count,
-    padding,
-    quietest_start: quietest.start,
-    is_mostly_zeros: meter.window() / 2 < quietest.zeros < meter.window(),
-    samples: meter.heard,
-  }
-}
-
-fn rms_level(energy: i128, count: Int, depth: Depth) -> Level {
-  require energy >= 0, count >= 1
-  claim is_rms(result, energy, count, depth)
-
-  Level(Ratio { energy, full_scale: i128(count) * depth.largest * depth.largest })
+  if channels is [only] { return [Chapter { name: file_name, measured: only }] }
+  [
+    Chapter { name: "{file_name} (left)", measured: channels[0] },
+    Chapter { name: "{file_name} (right)", measured: channels[1] },
+  ]
 }

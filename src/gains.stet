@@ -215,8 +215,8 @@ fn clashes(allowed: Allowed, tightest_bounds: Span) -> Bool {
 // Whatever the limits are, a gain that passes clips no chapter, and lets no blank one through.
 pub proof fn does_no_harm(book: [Chapter], limits: Limits, gain: Gain, index: Size) {
   require passes(book, limits, gain), index < book.size
-  claim excess(book[index].peak.ratio, -10 * gain.units) < 0
-  claim book[index].rms.ratio.energy > 0
+  claim excess(book[index].measured.peak.ratio, -10 * gain.units) < 0
+  claim book[index].measured.rms.ratio.energy > 0
 
-  decibels.compares_exactly(book[index].peak, limits.max_peak.units - 10 * gain.units)
+  decibels.compares_exactly(book[index].measured.peak, limits.max_peak.units - 10 * gain.units)
 }

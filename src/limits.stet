@@ -26,10 +26,10 @@ pub type Limit = min_rms | max_rms | max_peak | max_noise
 // gain adds to every level, which is the same as taking it off the threshold.
 pub spec fn meets(chapter: Chapter, limits: Limits, limit: Limit, tenths: Int) -> Bool {
   match limit {
-    :min_rms => excess(chapter.rms.ratio, limits.min_rms.units - 10 * tenths) >= 0
-    :max_rms => excess(chapter.rms.ratio, limits.max_rms.units - 10 * tenths) <= 0
-    :max_peak => excess(chapter.peak.ratio, limits.max_peak.units - 10 * tenths) < 0
-    :max_noise => excess(chapter.noise.ratio, limits.max_noise.units - 10 * tenths) < 0
+    :min_rms => excess(chapter.measured.rms.ratio, limits.min_rms.units - 10 * tenths) >= 0
+    :max_rms => excess(chapter.measured.rms.ratio, limits.max_rms.units - 10 * tenths) <= 0
+    :max_peak => excess(chapter.measured.peak.ratio, limits.max_peak.units - 10 * tenths) < 0
+    :max_noise => excess(chapter.measured.noise.ratio, limits.max_noise.units - 10 * tenths) < 0
   }
 }
 
@@ -54,17 +54,17 @@ pub fn Allowed.has(self, gain: Gain) -> Bool {
 pub fn Limits.allowed(self, chapter: Chapter, limit: Limit) -> Allowed {
   claim every gain: Gain { result.has(gain) == meets(chapter, self, limit, gain.units) } by {
     // For each limit, the rounded level gives the same answer as the true one.
-    decibels.compares_exactly(chapter.rms, @min_rms.units - 10 * gain.units)
-    decibels.compares_exactly(chapter.rms, @max_rms.units - 10 * gain.units)
-    decibels.compares_exactly(chapter.peak, @max_peak.units - 10 * gain.units)
-    decibels.compares_exactly(chapter.noise, @max_noise.units - 10 * gain.units)
+    decibels.compares_exactly(chapter.measured.rms, @min_rms.units - 10 * gain.units)
+    decibels.compares_exactly(chapter.measured.rms, @max_rms.units - 10 * gain.units)
+    decibels.compares_exactly(chapter.measured.peak, @max_peak.units - 10 * gain.units)
+    decibels.compares_exactly(chapter.measured.noise, @max_noise.units - 10 * gain.units)
   }
 
   match limit {
-    :min_rms => reaching(chapter.rms, @min_rms)
-    :max_rms => not_above(chapter.rms, @max_rms)
-    :max_peak => under(chapter.peak, @max_peak)
-    :max_noise => under(chapter.noise, @max_noise)
+    :min_rms => reaching(chapter.measured.rms, @min_rms)
+    :max_rms => not_above(chapter.measured.rms, @max_rms)
+    :max_peak => under(chapter.measured.peak, @max_peak)
+    :max_noise => under(chapter.measured.noise, @max_noise)
   }
 }
 
@@ -115,24 +115,25 @@ pub spec fn Readings.judged_by(self, limit: Limit) -> Decibels? {
 // Rounds each level to the nearest hundredth, unless that would put it on the wrong side of a
 // limit.
 pub fn Limits.readings(self, chapter: Chapter) -> Readings {
-  claim is_rounding(result.rms, chapter.rms)
-  claim is_rounding(result.peak, chapter.peak) and is_rounding(result.noise, chapter.noise)
+  claim is_rounding(result.rms, chapter.measured.rms)
+  claim is_rounding(result.peak, chapter.measured.peak)
+    and is_rounding(result.noise, chapter.measured.noise)
   claim every limit: Limit {
     if result.judged_by(limit) is some(printed) {
       seems_to_meet(printed, self, limit) == meets(chapter, self, limit, 0)
     }
   } by {
     // For each limit, `down` and `up` tell which side of it the true level is on.
-    decibels.compares_exactly(chapter.rms, @min_rms.units)
-    decibels.compares_exactly(chapter.rms, @max_rms.units)
-    decibels.compares_exactly(chapter.peak, @max_peak.units)
-    decibels.compares_exactly(chapter.noise, @max_noise.units)
+    decibels.compares_exactly(chapter.measured.rms, @min_rms.units)
+    decibels.compares_exactly(chapter.measured.rms, @max_rms.units)
+    decibels.compares_exactly(chapter.measured.peak, @max_peak.units)
+    decibels.compares_exactly(chapter.measured.noise, @max_noise.units)
   }
 
   Readings {
-    rms: chapter.rms.rounded.map(level => round_for_range(level, @min_rms, @max_rms)),
-    peak: chapter.peak.rounded.map(level => round_for_ceiling(level, @max_peak)),
-    noise: chapter.noise.rounded.map(level => round_for_ceiling(level, @max_noise)),
+    rms: chapter.measured.rms.rounded.map(level => round_for_range(level, @min_rms, @max_rms)),
+    peak: chapter.measured.peak.rounded.map(level => round_for_ceiling(level, @max_peak)),
+    noise: chapter.measured.noise.rounded.map(level => round_for_ceiling(level, @max_noise)),
   }
 }
 

@@ -1,16 +1,15 @@
 import cli
 import io
 import ./audio_file
+import ./book { is_book_of, read_book, was_file_refused }
 import ./chapter { Chapter }
 import ./gains
-import ./limits { Gain, Limits, Threshold }
-import ./measuring { Channels, Settings }
+import ./limits { Limits, Threshold }
+import ./measuring { Settings }
 import ./pcm { Depth }
 import ./promises
-import ./refusals
 import ./report
 import ./timing { SampleRate }
-import ./version { Version }
 
 // Measures audiobook chapters, and finds one gain that puts them all within the limits.
 // A file is a mono or stereo WAV of 8, 16, 24 or 32-bit integers, or else one channel of raw,
@@ -66,78 +65,6 @@ spec fn asks_for(options: Options, settings: Settings) -> Bool {
     and settings.skips_padding == options.skip_padding
 }
 
-// What was measured in one file.
-pub data Recording { name: Text, channels: Channels }
-
-// Says that `book` is each channel of each recording, in order, and that `names` has their names.
-pub spec fn lists_channels(book: [Chapter], names: [Text], recordings: [Recording]) -> Bool {
-  book.size == channel_count(recordings)
-    and names.size == book.size
-    and every index, recording in recordings {
-      first = channel_count(recordings[..index])
-      first + recording.channels.size <= book.size
-        and every channel, measured in recording.channels {
-          identical(book[first + channel], measured)
-            and is_name_of(names[first + channel].bytes, recording, channel)
-        }
-    }
-}
-
-spec fn channel_count(recordings: [Recording]) -> Int {
-  claim result >= 0
-
-  recordings.sum(recording => recording.channels.size)
-}
-
-spec fn is_name_of(name: [u8], recording: Recording, channel: Int) -> Bool {
-  if recording.channels.size == 1 { return name == recording.name.bytes }
-  name == recording.name.bytes + if channel == 0 { " (left)".bytes } else { " (right)".bytes }
-}
-
-// Returns the book, in which every channel counts as a chapter, and the name of each.
-fn chapters_in(recordings: [Recording]) -> (List<Chapter>, List<Text>) {
-  claim lists_channels(result.0, result.1, recordings)
-
-  var book = List<Chapter>(), names = List<Text>()
-  for recording in recordings {
-    book.extend(recording.channels)
-    if recording.channels.size == 1 {
-      names.push(recording.name)
-    } else {
-      names.push("{recording.name} (left)")
-      names.push("{recording.name} (right)")
-    }
-  }
-
-  (book, names)
-}
-
-// A gain that passes for the book passes in every channel of every file.
-pub proof fn no_channel_is_left_out(
-  book: [Chapter],
-  names: [Text],
-  recordings: [Recording],
-  limits: Limits,
-  gain: Gain,
-) {
-  require lists_channels(book, names, recordings), gains.passes(book, limits, gain)
-  claim every recording in recordings { gains.passes(recording.channels, limits, gain) }
-}
-
-// Says that these are the measurements of these files, one for one, if they held still.
-spec fn are_recordings_of(recordings: [Recording], files: [cli.File], settings: Settings) -> Bool {
-  recordings.size == files.size and every index, recording in recordings {
-    recording.name == "{files[index]}"
-      and measuring.are_measured(recording.channels, settings)
-      and every contents: List<u8> {
-        if io.holds(files[index].path().display(), contents) {
-          audio_file.problem_with(files[index].path().display().bytes, contents, settings) is none
-            and audio_file.are_channels_of(recording.channels, contents, settings)
-        }
-      }
-  }
-}
-
 spec fn are_limits_in(options: Options, limits: Limits) -> Bool {
   limits.min_rms == options.min_rms
     and limits.max_rms == options.max_rms
@@ -147,24 +74,16 @@ spec fn are_limits_in(options: Options, limits: Limits) -> Bool {
 
 // Says that `text` is the report on all the files that the options name, under their limits.
 spec fn is_answer(text: [u8], has_gain: Bool, options: Options) -> Bool {
-  any recordings: List<Recording> {
+  any book: List<Chapter> {
     (any settings: Settings {
-      asks_for(options, settings) and are_recordings_of(recordings, options.files, settings)
+      asks_for(options, settings) and is_book_of(book, options.files, settings)
     })
-      and any book: List<Chapter> {
-        any names: List<Text> {
-          lists_channels(book, names, recordings) and any limits: Limits {
-            are_limits_in(options, limits)
-              and has_gain == gains.can_pass(book, limits)
-              and promises.is_report(text, names, book, limits, options.skip_padding)
-          }
-        }
+      and any limits: Limits {
+        are_limits_in(options, limits)
+          and has_gain == gains.can_pass(book, limits)
+          and promises.is_report(text, book, limits, options.skip_padding)
       }
   }
-}
-
-spec fn was_file_refused() -> Bool {
-  audio_file.read failed _ or version.of failed _ or version.confirm failed _
 }
 
 spec fn exit_code_owed() -> Int {
@@ -232,71 +151,11 @@ fn main() -> u8 {
     skips_padding: options.skip_padding,
   }
 
-  recordings = read_book(options.files, settings) else return bad_input
-
-  (book, names) = chapters_in(recordings)
-  publisher = options.limits()
-  findings = report.of(names, book, publisher, options.skip_padding)
-  prove are_recordings_of(recordings, options.files, settings)
+  book = read_book(options.files, settings) else return bad_input
+  findings = report.of(book, options.limits(), options.skip_padding)
   io.write_stdout(findings.text) catch e {
     return io.report(output_lost, "levelcheck: the report is incomplete: {e}")
   }
 
   if findings.has_gain { gain_found } else { no_gain }
-}
-
-// Measures every file. At the first that can't be measured, it says why and returns none.
-fn read_book(files: [cli.File], settings: Settings) -> List<Recording>? {
-  claim (result is none) == was_file_refused()
-  claim if result is some(recordings) { are_recordings_of(recordings, files, settings) }
-
-  // Each file's version is noted before it's read, and confirmed once all the reading is over.
-  claim before audio_file.read(path, _) {
-    version.of(path) returned _ and version.confirm never called
-  }
-
-  claim if result is not none {
-    every file in files { version.confirm(file.path(), _) returned _ }
-  }
-
-  var recordings = List<Recording>(), versions = List<Version>()
-  for index, file in files {
-    invariant not was_file_refused()  // The first refusal ends the loop.
-    invariant are_recordings_of(recordings, files[..index], settings)
-
-    {
-      versions.push(version.of(file.path()))
-      recordings.push(Recording {
-        name: "{file}",
-        channels: audio_file.read(file.path(), settings),
-      })
-    } catch e {
-      match e {
-        refusals.Unusable(problem) => Log.line("levelcheck: {file}: {problem.message()}")
-        io.Error { reason: :not_file, .. } => Log.line(
-          "levelcheck: {file}: this is not a regular file. Save the chapter to a file first"
-        )
-        io.Error(cause) => Log.line("levelcheck: {file}: {cause.reason}")
-      }
-
-      return none
-    }
-  }
-
-  // This comes last, since one chapter may change while a later one is being read.
-  for index, file in files {
-    invariant not was_file_refused()  // It ends this one too.
-
-    version.confirm(file.path(), versions[index]) catch e {
-      match e {
-        version.Changed(_) =>
-          Log.line("levelcheck: {file}: the file changed while the book was being measured")
-        io.Error(cause) => Log.line("levelcheck: {file}: {cause.reason}")
-      }
-
-      return none
-    }
-  }
-
-  recordings
 }

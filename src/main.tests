@@ -1,7 +1,6 @@
 // What the tests in end_to_end/ use to run the whole command.
 
 import server/scenarios { CommandResult, run_command, write_file }
-import ./helpers { chapter_of }
 import ./sounds { encode }
 import ./wav_files { Header }
 
@@ -60,15 +59,4 @@ pub fn other_format(name: Str, kind: Str) -> CommandResult {
 
 pub fn not_regular(name: Str) -> CommandResult {
   refusal("{name}: this is not a regular file. Save the chapter to a file first")
-}
-
-test "a stereo file's channels are named left and then right" {
-  recordings = [
-    Recording { name: "one", channels: [chapter_of([1]), chapter_of([2])] },
-    Recording { name: "two", channels: [chapter_of([3])] },
-  ]
-
-  (book, names) = chapters_in(recordings)
-  expect names == ["one (left)", "one (right)", "two"]
-  expect book.map(measured => measured.rms.ratio.energy) == [1, 4, 9]
 }

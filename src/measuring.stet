@@ -1,9 +1,9 @@
-// Reads sound whose rate and encoding are known, and makes a chapter of each channel.
+// Reads sound whose rate and encoding are known, and measures each of its channels.
 
 part proofs/measuring
 
 import io
-import ./chapter { Chapter, is_measured }
+import ./channel { Channel, Channels, is_measured }
 import ./decoding { add_blocks, have_also_heard, have_heard }
 import ./meter { Meter }
 import ./padding { noise_length }
@@ -19,24 +19,22 @@ pub data Settings {
   skips_padding: Bool = false,
 }
 
-pub type Channels = List<Chapter> where 1 <= it.size <= 2
-
-// Says that the chapter was measured at this rate, over the fewest samples that fill the window.
+// Says that the channel was measured at this rate, over the fewest samples that fill the window.
 spec fn is_measured_at(
-  chapter: Chapter,
+  measured: Channel,
   depth: Depth,
   rate: SampleRate,
   settings: Settings,
 ) -> Bool {
-  chapter.rate == rate and any window: Window {
+  measured.rate == rate and any window: Window {
     timing.is_window_of(window, settings.window, rate)
-      and is_measured(chapter, depth, window, settings.skips_padding)
+      and is_measured(measured, depth, window, settings.skips_padding)
   }
 }
 
 // Says that each channel's levels are those of the samples that were read, even if the file
 // changed.
-pub spec fn are_measured(channels: [Chapter], settings: Settings) -> Bool {
+pub spec fn are_measured(channels: [Channel], settings: Settings) -> Bool {
   every measured in channels {
     any depth: Depth { is_measured_at(measured, depth, measured.rate, settings) }
   }
@@ -44,7 +42,7 @@ pub spec fn are_measured(channels: [Chapter], settings: Settings) -> Bool {
 
 // Says that these are the measurements of each channel of the sound in `bytes`, in order.
 pub spec fn are_channels_in(
-  channels: [Chapter],
+  channels: [Channel],
   bytes: [u8],
   encoding: Encoding,
   rate: SampleRate,
@@ -164,5 +162,5 @@ fn channels_from_meters(
   }
 
   if meters.any(meter => not meter.fills_window()) { fail Unusable.too_short }
-  meters.map(meter => Chapter.from_meter(meter, encoding.depth, rate) else fail Unusable.too_padded)
+  meters.map(meter => Channel.from_meter(meter, encoding.depth, rate) else fail Unusable.too_padded)
 }

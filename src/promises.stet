@@ -10,17 +10,11 @@ import ./limits { Allowed, Gain, Limit, Limits, meets }
 import ./timing { clock_time }
 
 // Says that `text` is the measurements, a blank line and the verdict, and nothing else.
-pub spec fn is_report(
-  text: [u8],
-  names: [Text],
-  book: [Chapter],
-  limits: Limits,
-  shows_padding: Bool,
-) -> Bool {
+pub spec fn is_report(text: [u8], book: [Chapter], limits: Limits, shows_padding: Bool) -> Bool {
   opaque
   any measurements: Text {
     any verdict: Text {
-      joins(text, measurements, verdict, names, book, limits, shows_padding)
+      joins(text, measurements, verdict, book, limits, shows_padding)
     }
   }
 }
@@ -29,32 +23,30 @@ pub spec fn joins(
   text: [u8],
   measurements: Text,
   verdict: Text,
-  names: [Text],
   book: [Chapter],
   limits: Limits,
   shows_padding: Bool,
 ) -> Bool {
   opaque
   text == measurements.bytes + "\n".bytes + verdict.bytes
-    and is_measurement_table(measurements.bytes, names, book, limits, shows_padding)
-    and is_verdict(verdict.bytes, names, book, limits)
+    and is_measurement_table(measurements.bytes, book, limits, shows_padding)
+    and is_verdict(verdict.bytes, book, limits)
 }
 
 // Says that `text` is a table with a row for each chapter in order, then any note on silence, and
 // then the warnings.
 pub spec fn is_measurement_table(
   text: [u8],
-  names: [Text],
   book: [Chapter],
   limits: Limits,
   shows_padding: Bool,
 ) -> Bool {
   any rows: List<List<Text>> {
-    are_chapter_rows(rows, names, book, limits, shows_padding)
+    are_chapter_rows(rows, book, limits, shows_padding)
       and text
         == unicode.format_table(rows, alignments(shows_padding)).bytes
           + note_on_silence(book)
-          + warning_lines(names, book)
+          + warning_lines(book)
   }
 }
 
@@ -69,35 +61,34 @@ spec fn alignments(shows_padding: Bool) -> [unicode.Align] {
 
 pub spec fn are_chapter_rows(
   rows: [List<Text>],
-  names: [Text],
   book: [Chapter],
   limits: Limits,
   shows_padding: Bool,
 ) -> Bool {
-  rows.size == 1 + book.size and book.size <= names.size and every index, measured in book {
-    is_chapter_row(rows[1 + index], names[index], measured, limits, shows_padding)
+  rows.size == 1 + book.size and every index, chapter in book {
+    is_chapter_row(rows[1 + index], chapter, limits, shows_padding)
   }
 }
 
 // The claims on `Limits.readings` say how its numbers relate to the true levels.
 pub spec fn is_chapter_row(
   row: [Text],
-  name: Str,
-  measured: Chapter,
+  chapter: Chapter,
   limits: Limits,
   shows_padding: Bool,
 ) -> Bool {
-  readings = limits.readings(measured)
+  measured = chapter.measured
+  readings = limits.readings(chapter)
   row.size == (if shows_padding { 9 } else { 7 })
     and row[..2] is [title, length]
     and row[row.size - 5..] is [rms, peak, noise, quietest_at, status]
-    and title == name
+    and title == chapter.name
     and length == clock_time(measured.sample_count, measured.rate)
     and rms.bytes == level_words(readings.rms)
     and peak.bytes == level_words(readings.peak)
     and noise.bytes == level_words(readings.noise)
     and quietest_at == clock_time(measured.quietest_start, measured.rate)
-    and status.bytes == status_words(measured, limits)
+    and status.bytes == status_words(chapter, limits)
     and if shows_padding {
       row[2] == clock_time(measured.padding.at_start, measured.rate)
         and row[3] == clock_time(measured.padding.at_end, measured.rate)
@@ -112,38 +103,36 @@ spec fn level_words(level: Decibels?) -> [u8] {
 }
 
 // Names each limit that the chapter's true levels break with no gain.
-pub spec fn status_words(measured: Chapter, limits: Limits) -> [u8] {
-  listed = (if meets(measured, limits, :min_rms, 0) { "".bytes } else { ", RMS too low".bytes })
-    + (if meets(measured, limits, :max_rms, 0) { "".bytes } else { ", RMS too high".bytes })
-    + (if meets(measured, limits, :max_peak, 0) { "".bytes } else { ", peak too high".bytes })
-    + (if meets(measured, limits, :max_noise, 0) { "".bytes } else { ", noise too high".bytes })
+pub spec fn status_words(chapter: Chapter, limits: Limits) -> [u8] {
+  listed = (if meets(chapter, limits, :min_rms, 0) { "".bytes } else { ", RMS too low".bytes })
+    + (if meets(chapter, limits, :max_rms, 0) { "".bytes } else { ", RMS too high".bytes })
+    + (if meets(chapter, limits, :max_peak, 0) { "".bytes } else { ", peak too high".bytes })
+    + (if meets(chapter, limits, :max_noise, 0) { "".bytes } else { ", noise too high".bytes })
   if listed.is_empty() { "passes".bytes } else { listed[2..] }
 }
 
 spec fn note_on_silence(book: [Chapter]) -> [u8] {
-  if every measured in book { measured.noise.ratio.energy > 0 } { return [] }
+  if every chapter in book { chapter.measured.noise.ratio.energy > 0 } { return [] }
   "A noise floor of -inf is pure silence. It passes, but says nothing of the room's noise.\n".bytes
 }
 
 // A line for each chapter whose quietest stretch is mostly zeros, in order.
-pub spec fn warning_lines(names: [Text], book: [Chapter]) -> [u8] {
-  require book.size <= names.size
-
+pub spec fn warning_lines(book: [Chapter]) -> [u8] {
   if book.is_empty() { return [] }
   last = book.size - 1
-  earlier = warning_lines(names, book[..last])
-  if not book[last].is_mostly_zeros { return earlier }
+  earlier = warning_lines(book[..last])
+  if not book[last].measured.is_mostly_zeros { return earlier }
   earlier
-    + names[last].bytes
+    + book[last].name.bytes
     + ": the quietest stretch is mostly zeros, so the room may be noisier.\n".bytes
 }
 
 // Says that `text` recommends a gain if any passes, and otherwise says why none does.
-pub spec fn is_verdict(text: [u8], names: [Text], book: [Chapter], limits: Limits) -> Bool {
+pub spec fn is_verdict(text: [u8], book: [Chapter], limits: Limits) -> Bool {
   if gains.can_pass(book, limits) {
     recommends_gain(text, book, limits)
   } else {
-    explains_conflicts(text, names, book, limits)
+    explains_conflicts(text, book, limits)
   }
 }
 
@@ -176,17 +165,17 @@ spec fn signed(gain: Gain) -> [u8] {
 }
 
 // Says that `text` has a line for each chapter and limit that's part of a conflict, and no other.
-spec fn explains_conflicts(text: [u8], names: [Text], book: [Chapter], limits: Limits) -> Bool {
+spec fn explains_conflicts(text: [u8], book: [Chapter], limits: Limits) -> Bool {
   any demands: List<Demand> {
     not demands.is_empty()
       and gains.lists_conflicts(demands, book, limits)
-      and is_conflict_table(text, names, demands, limits)
+      and is_conflict_table(text, book, demands, limits)
   }
 }
 
 pub spec fn is_conflict_table(
   text: [u8],
-  names: [Text],
+  book: [Chapter],
   demands: [Demand],
   limits: Limits,
 ) -> Bool {
@@ -197,7 +186,7 @@ pub spec fn is_conflict_table(
       and any shown: List<Demand> {
         is_permutation(shown, demands)
           and is_worst_first(shown)
-          and are_conflict_rows(rows, names, shown, limits)
+          and are_conflict_rows(rows, book, shown, limits)
       }
   }
 }
@@ -216,13 +205,14 @@ pub spec fn is_worst_first(demands: [Demand]) -> Bool {
 // Says that below the headings there's one row for each demand.
 pub spec fn are_conflict_rows(
   rows: [List<Text>],
-  names: [Text],
+  book: [Chapter],
   demands: [Demand],
   limits: Limits,
 ) -> Bool {
   rows.size == 1 + demands.size and every index, demand in demands {
     rows[1 + index] is [name, limit, need]
-      and names.get(demand.chapter) == name
+      and demand.chapter < book.size
+      and name == book[demand.chapter].name
       and limit.bytes == limit_words(demand.limit, limits)
       and need.bytes == need_words(demand.allowed)
   }

@@ -24,50 +24,46 @@ table Column  | heading: Str   | alignment: unicode.Align | is_padding: Bool {
   status      | "With no gain" | :left                    | false
 }
 
-// `names` has the name of each chapter, in the same order.
-pub fn of(names: [Text], book: [Chapter], limits: Limits, shows_padding: Bool) -> Report {
-  require names.size == book.size
+pub fn of(book: [Chapter], limits: Limits, shows_padding: Bool) -> Report {
   claim result.has_gain == gains.can_pass(book, limits)
-  claim promises.is_report(result.text.bytes, names, book, limits, shows_padding)
+  claim promises.is_report(result.text.bytes, book, limits, shows_padding)
 
-  levels = measurements(names, book, limits, shows_padding)
-  ending = verdict(names, book, limits)
+  levels = measurements(book, limits, shows_padding)
+  ending = verdict(book, limits)
   text = "{levels}\n{ending.text}"
-  prove promises.joins(text.bytes, levels, ending.text, names, book, limits, shows_padding)
+  prove promises.joins(text.bytes, levels, ending.text, book, limits, shows_padding)
   Report { ..ending, text }
 }
 
-fn measurements(names: [Text], book: [Chapter], limits: Limits, shows_padding: Bool) -> Text {
-  require names.size == book.size
-  claim promises.is_measurement_table(result.bytes, names, book, limits, shows_padding)
+fn measurements(book: [Chapter], limits: Limits, shows_padding: Bool) -> Text {
+  claim promises.is_measurement_table(result.bytes, book, limits, shows_padding)
 
   columns = Column.all.filter(column => shows_padding or not column.is_padding)
   var rows: List<List<Text>> = [columns.map(column => copy column.heading)]
-  for index, measured in book {
-    invariant promises.are_chapter_rows(rows, names, book[..index], limits, shows_padding)
+  for index, chapter in book {
+    invariant promises.are_chapter_rows(rows, book[..index], limits, shows_padding)
 
-    rows.push(columns.map(column => column.cell(names[index], measured, limits)))
+    rows.push(columns.map(column => column.cell(chapter, limits)))
   }
 
   var text = unicode.format_table(rows, columns.map(column => column.alignment))
-  if book.any(measured => measured.noise.rounded is none) {
+  if book.any(chapter => chapter.measured.noise.rounded is none) {
     text.add(
       "A noise floor of -inf is pure silence. It passes, but says nothing of the room's noise.\n"
     )
   }
 
-  text + warnings(names, book)
+  text + warnings(book)
 }
 
-fn warnings(names: [Text], book: [Chapter]) -> Text {
-  require names.size == book.size
-  claim result.bytes == promises.warning_lines(names, book)
+fn warnings(book: [Chapter]) -> Text {
+  claim result.bytes == promises.warning_lines(book)
 
   var text = ""
-  for index, measured in book {
-    if measured.is_mostly_zeros {
+  for chapter in book {
+    if chapter.measured.is_mostly_zeros {
       text.add(
-        "{names[index]}: the quietest stretch is mostly zeros, so the room may be noisier.\n"
+        "{chapter.name}: the quietest stretch is mostly zeros, so the room may be noisier.\n"
       )
     }
   }
@@ -75,17 +71,18 @@ fn warnings(names: [Text], book: [Chapter]) -> Text {
   text
 }
 
-fn Column.cell(self, name: Str, measured: Chapter, limits: Limits) -> Text {
+fn Column.cell(self, chapter: Chapter, limits: Limits) -> Text {
+  measured = chapter.measured
   match self {
-    :chapter => name
+    :chapter => chapter.name
     :length => clock_time(measured.sample_count, measured.rate)
     :start_pad => clock_time(measured.padding.at_start, measured.rate)
     :end_pad => clock_time(measured.padding.at_end, measured.rate)
-    :rms => reading_text(limits.readings(measured).rms)
-    :peak => reading_text(limits.readings(measured).peak)
-    :noise => reading_text(limits.readings(measured).noise)
+    :rms => reading_text(limits.readings(chapter).rms)
+    :peak => reading_text(limits.readings(chapter).peak)
+    :noise => reading_text(limits.readings(chapter).noise)
     :quietest_at => clock_time(measured.quietest_start, measured.rate)
-    :status => status_text(measured, limits)
+    :status => status_text(chapter, limits)
   }
 }
 
@@ -93,10 +90,10 @@ fn reading_text(reading: Decibels?) -> Text {
   if reading is some(level) { "{level}" } else { "-inf" }
 }
 
-fn status_text(measured: Chapter, limits: Limits) -> Text {
-  claim result.bytes == promises.status_words(measured, limits)
+fn status_text(chapter: Chapter, limits: Limits) -> Text {
+  claim result.bytes == promises.status_words(chapter, limits)
 
-  broken = Limit.all.filter(limit => not limits.allowed(measured, limit).has(0))
+  broken = Limit.all.filter(limit => not limits.allowed(chapter, limit).has(0))
   if broken.is_empty() { "passes" } else { broken.map(limit => violation(limit)).join(", ") }
 }
 
@@ -107,10 +104,9 @@ table violation(limit: Limit) -> Str {
   :max_noise => "noise too high"
 }
 
-fn verdict(names: [Text], book: [Chapter], limits: Limits) -> Report {
-  require names.size == book.size
+fn verdict(book: [Chapter], limits: Limits) -> Report {
   claim result.has_gain == gains.can_pass(book, limits)
-  claim promises.is_verdict(result.text.bytes, names, book, limits)
+  claim promises.is_verdict(result.text.bytes, book, limits)
 
   match gains.passing(book, limits) {
     some(span) => {
@@ -118,10 +114,7 @@ fn verdict(names: [Text], book: [Chapter], limits: Limits) -> Report {
       prove gains.passes(book, limits, span.lowest)
       Report { has_gain: true, text: recommendation(span) }
     }
-    none => Report {
-      has_gain: false,
-      text: conflicts(names, gains.conflicts(book, limits), limits),
-    }
+    none => Report { has_gain: false, text: conflicts(book, gains.conflicts(book, limits), limits) }
   }
 }
 
@@ -140,19 +133,23 @@ fn recommendation(span: Span) -> Text {
   "Recommended gain: {advice}\nEvery chapter meets every limit {range}.\n"
 }
 
-fn conflicts(names: [Text], demands: [Demand], limits: Limits) -> Text {
-  claim promises.is_conflict_table(result.bytes, names, demands, limits)
+fn conflicts(book: [Chapter], demands: [Demand], limits: Limits) -> Text {
+  claim promises.is_conflict_table(result.bytes, book, demands, limits)
 
   var rows: List<List<Text>> = [["Chapter", "Limit", "Gain needed"]]
   shown = demands.sorted_by(demand => worst_first(demand.allowed))
   prove promises.is_worst_first(shown)
   for index, demand in shown {
-    invariant promises.are_conflict_rows(rows, names, shown[..index], limits)
+    invariant promises.are_conflict_rows(rows, book, shown[..index], limits)
 
-    rows.push([names[demand.chapter], limit_text(demand.limit, limits), need_text(demand.allowed)])
+    rows.push([
+      book[demand.chapter].name,
+      limit_text(demand.limit, limits),
+      need_text(demand.allowed),
+    ])
   }
 
-  prove promises.are_conflict_rows(rows, names, shown, limits)
+  prove promises.are_conflict_rows(rows, book, shown, limits)
   prove is_permutation(shown, demands)
   "No gain in whole tenths of a decibel meets every limit. These conflict:\n\n"
     + unicode.format_table(rows, [])
