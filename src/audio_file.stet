@@ -33,11 +33,15 @@ spec fn are_wav_channels(channels: [Channel], contents: [u8], settings: Settings
 
 // Why a file with this name and contents can't be measured, or none if it can.
 pub spec fn problem_with(name: [u8], contents: [u8], settings: Settings) -> Unusable? {
-  if formats.format_of(contents) is some(format) {
-    return if format is :wav { problem_with_wav(contents, settings) } else { :has_header(format) }
+  match formats.format_of(contents) {
+    none if formats.is_wav_name(name) => :bad_wav(:no_header)
+    none => problem_with_raw(contents, settings)
+    some(:wav) => problem_with_wav(contents, settings)
+    some(:other(format)) => :other_format(format)
   }
+}
 
-  if formats.is_wav_name(name) { return :no_wav_header }
+spec fn problem_with_raw(contents: [u8], settings: Settings) -> Unusable? {
   match (settings.rate, settings.depth) {
     (some(rate), some(depth)) => problem_with_sound(contents, Encoding { depth }, rate, settings)
     (none, some(_)) => :needs(:rate)
@@ -96,10 +100,10 @@ pub fn read(path: Path, settings: Settings) -> Channels {
   var input = file.reader()
   _ = input.fill(formats.longest_signature)
   match formats.detect(input.buffered()) {
-    none if formats.has_wav_extension(path.display()) => fail Unusable.no_wav_header
+    none if formats.has_wav_extension(path.display()) => fail Unusable.bad_wav(:no_header)
     none => read_raw(edit input, settings)
     some(:wav) => read_wav(file, settings)
-    some(format) => fail Unusable.has_header(format)
+    some(:other(format)) => fail Unusable.other_format(format)
   }
 }
 

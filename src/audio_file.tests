@@ -94,16 +94,16 @@ const signatures: List<(Text, formats.Format)> = [
   ("RF64....WAVE", :wav),
   ("BW64....WAVE", :wav),
   ("RIFX....WAVE", :wav),
-  ("FORM....AIFF", :aiff),
-  ("FORM....AIFC", :aiff),
-  ("riff....................wave", :wave64),
-  ("ID3\u{2}", :mp3),
-  ("ID3\u{3}", :mp3),
-  ("ID3\u{4}", :mp3),
-  ("fLaC", :flac),
-  ("OggS", :ogg),
-  ("caff", :caf),
-  ("....ftyp", :mp4),
+  ("FORM....AIFF", :other(:aiff)),
+  ("FORM....AIFC", :other(:aiff)),
+  ("riff....................wave", :other(:wave64)),
+  ("ID3\u{2}", :other(:mp3)),
+  ("ID3\u{3}", :other(:mp3)),
+  ("ID3\u{4}", :other(:mp3)),
+  ("fLaC", :other(:flac)),
+  ("OggS", :other(:ogg)),
+  ("caff", :other(:caf)),
+  ("....ftyp", :other(:mp4)),
 ]
 
 fn begins_with(bytes: [u8], signature: Str) -> Bool {
@@ -118,8 +118,8 @@ fn begins_with(bytes: [u8], signature: Str) -> Bool {
 fn expect_refused_just_for_a_signature(bytes: [u8]) {
   if signatures.first_where(((signature, _)) => begins_with(bytes, signature))
       is some((_, format)) {
-    if format is not :wav {
-      expect read_bytes(bytes, :bits_8, 1) fails Unusable.has_header(format)
+    if format is :other(other) {
+      expect read_bytes(bytes, :bits_8, 1) fails Unusable.other_format(other)
     } else if not bytes.starts_with("RIFF") {
       expect read_bytes(bytes, :bits_8, 1) fails Unusable.bad_wav(:not_riff)
     } else {

@@ -1,14 +1,16 @@
 // The audio formats that can be told from raw samples by how their files begin.
 
-pub table Format | with_article: LogLine {
-  wav            | "a WAV"
-  aiff           | "an AIFF"
-  wave64         | "a Wave64"
-  mp3            | "an MP3"
-  flac           | "a FLAC"
-  ogg            | "an Ogg"
-  caf            | "a CAF"
-  mp4            | "an MP4"
+pub type Format = wav | other(OtherFormat)
+
+// The formats that are only recognized so that they can be refused.
+pub table OtherFormat | with_article: LogLine {
+  aiff                | "an AIFF"
+  wave64              | "a Wave64"
+  mp3                 | "an MP3"
+  flac                | "a FLAC"
+  ogg                 | "an Ogg"
+  caf                 | "a CAF"
+  mp4                 | "an MP4"
 }
 
 spec fn has_at(contents: [u8], at: Size, tag: Str) -> Bool {
@@ -26,13 +28,16 @@ pub spec fn format_of(contents: [u8]) -> Format? {
   has_aiff_type = has_at(contents, 8, "AIFF") or has_at(contents, 8, "AIFC")
 
   if has_wav_tag and has_at(contents, 8, "WAVE") { return :wav }
-  if has_at(contents, 0, "FORM") and has_aiff_type { return :aiff }
-  if has_at(contents, 0, "riff") and has_at(contents, 24, "wave") { return :wave64 }
-  if has_at(contents, 0, "ID3") and contents.size >= 4 and 2 <= contents[3] <= 4 { return :mp3 }
-  if has_at(contents, 0, "fLaC") { return :flac }
-  if has_at(contents, 0, "OggS") { return :ogg }
-  if has_at(contents, 0, "caff") { return :caf }
-  if has_at(contents, 4, "ftyp") { return :mp4 }
+  if has_at(contents, 0, "FORM") and has_aiff_type { return :other(:aiff) }
+  if has_at(contents, 0, "riff") and has_at(contents, 24, "wave") { return :other(:wave64) }
+  if has_at(contents, 0, "ID3") and contents.size >= 4 and 2 <= contents[3] <= 4 {
+    return :other(:mp3)
+  }
+
+  if has_at(contents, 0, "fLaC") { return :other(:flac) }
+  if has_at(contents, 0, "OggS") { return :other(:ogg) }
+  if has_at(contents, 0, "caff") { return :other(:caf) }
+  if has_at(contents, 4, "ftyp") { return :other(:mp4) }
   none
 }
 
@@ -50,13 +55,13 @@ pub fn detect(start: [u8]) -> Format? {
 
   match (start.slice(0, 4), start.slice(4, 8), start.slice(8, 12), start.slice(24, 28)) {
     (some("RIFF" | "RF64" | "BW64" | "RIFX"), _, some("WAVE"), _) => :wav
-    (some("FORM"), _, some("AIFF" | "AIFC"), _) => :aiff
-    (some("riff"), _, _, some("wave")) => :wave64
-    (some("ID3\u{2}" | "ID3\u{3}" | "ID3\u{4}"), _, _, _) => :mp3
-    (some("fLaC"), _, _, _) => :flac
-    (some("OggS"), _, _, _) => :ogg
-    (some("caff"), _, _, _) => :caf
-    (_, some("ftyp"), _, _) => :mp4
+    (some("FORM"), _, some("AIFF" | "AIFC"), _) => :other(:aiff)
+    (some("riff"), _, _, some("wave")) => :other(:wave64)
+    (some("ID3\u{2}" | "ID3\u{3}" | "ID3\u{4}"), _, _, _) => :other(:mp3)
+    (some("fLaC"), _, _, _) => :other(:flac)
+    (some("OggS"), _, _, _) => :other(:ogg)
+    (some("caff"), _, _, _) => :other(:caf)
+    (_, some("ftyp"), _, _) => :other(:mp4)
     else => none
   }
 }

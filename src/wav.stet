@@ -12,6 +12,7 @@ import ./timing { SampleRate }
 pub data Layout { rate: SampleRate, encoding: Encoding, start: Size, size: Size }
 
 pub table Fault  | word: LogLine | detail: LogLine {
+  no_header      | "damaged"     | "it has no WAV header. If it's raw audio, rename it"
   not_riff       | "unsupported" | "it's RF64, BW64 or RIFX, and only RIFF is read"
   wrong_length   | "incomplete"  | "its length isn't what its header says"
   broken_chunk   | "incomplete"  | "its chunks don't fill it exactly"
