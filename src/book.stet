@@ -8,8 +8,8 @@ import ./chapter { Chapter, chapters_of, is_chapter_of }
 import ./gains
 import ./limits { Gain, Limits }
 import ./measuring { Settings }
-import ./refusals
-import ./version { Version }
+import ./refusals { Refusal, Unusable }
+import ./version { Changed, Version }
 
 // Says that `book` is every channel of these files, in order. `readings` has each file's channels.
 pub spec fn is_book_of(book: [Chapter], files: [cli.File], settings: Settings) -> Bool {
@@ -18,14 +18,17 @@ pub spec fn is_book_of(book: [Chapter], files: [cli.File], settings: Settings) -
   }
 }
 
-// Says that these are the measurements of these files, one for one, if they held still.
 spec fn are_readings_of(readings: [Channels], files: [cli.File], settings: Settings) -> Bool {
-  readings.size == files.size and every index, channels in readings {
-    measuring.are_measured(channels, settings) and every contents: List<u8> {
-      if io.holds(files[index].path().display(), contents) {
-        audio_file.problem_with(files[index].path().display().bytes, contents, settings) is none
-          and audio_file.are_channels_of(channels, contents, settings)
-      }
+  readings.size == files.size
+    and every index, channels in readings { is_reading_of(channels, files[index], settings) }
+}
+
+// Says that these are the measurements of this file, if it held still.
+spec fn is_reading_of(channels: Channels, file: cli.File, settings: Settings) -> Bool {
+  measuring.are_measured(channels, settings) and every contents: List<u8> {
+    if io.holds(file.path().display(), contents) {
+      audio_file.problem_with(file.path().display().bytes, contents, settings) is none
+        and audio_file.are_channels_of(channels, contents, settings)
     }
   }
 }
@@ -66,18 +69,31 @@ pub spec fn was_file_refused() -> Bool {
   audio_file.read failed _ or version.of failed _ or version.confirm failed _
 }
 
-// Measures every file. At the first that can't be measured, it says why and returns none.
-pub fn read_book(files: [cli.File], settings: Settings) -> List<Chapter>? {
-  claim (result is none) == was_file_refused()
-  claim if result is some(book) { is_book_of(book, files, settings) }
+// Measures every file, or fails with the first that's refused.
+pub fn read_book(files: [cli.File], settings: Settings) -> List<Chapter> {
+  claim fails == was_file_refused()
+  claim if succeeds { is_book_of(result, files, settings) }
 
   // Each file's version is noted before it's read, and confirmed once all the reading is over.
   claim before audio_file.read(path, _) {
     version.of(path) returned _ and version.confirm never called
   }
 
-  claim if result is not none {
+  claim if succeeds {
     every file in files { version.confirm(file.path(), _) returned _ }
+  }
+
+  // The check comes last, since one chapter may change while a later one is being read.
+  (book, versions) = measure_files(files, settings)
+  confirm_unchanged(files, versions)
+  book
+}
+
+// Returns the book, and the version that each file had before it was read.
+fn measure_files(files: [cli.File], settings: Settings) -> (List<Chapter>, List<Version>) {
+  claim fails == was_file_refused()
+  claim if succeeds {
+    is_book_of(result.0, files, settings) and result.1.size == files.size
   }
 
   var book = List<Chapter>(), versions = List<Version>()
@@ -94,31 +110,27 @@ pub fn read_book(files: [cli.File], settings: Settings) -> List<Chapter>? {
       spec readings = readings + [channels]
     } catch e {
       match e {
-        refusals.Unusable(problem) => Log.line("levelcheck: {file}: {problem.message()}")
-        io.Error { reason: :not_file, .. } => Log.line(
-          "levelcheck: {file}: this is not a regular file. Save the chapter to a file first"
-        )
-        io.Error(cause) => Log.line("levelcheck: {file}: {cause.reason}")
+        Unusable(problem) => fail Refusal { file, reason: :unusable(problem) }
+        io.Error(cause) => fail Refusal { file, reason: :unreadable(cause.reason) }
       }
-
-      return none
     }
   }
 
-  // This comes last, since one chapter may change while a later one is being read.
+  (book, versions)
+}
+
+fn confirm_unchanged(files: [cli.File], versions: [Version]) {
+  require versions.size == files.size
+  claim fails == was_file_refused()
+
   for index, file in files {
-    invariant not was_file_refused()  // It ends this one too.
+    invariant not was_file_refused()  // The first refusal ends the loop.
 
     version.confirm(file.path(), versions[index]) catch e {
       match e {
-        version.Changed(_) =>
-          Log.line("levelcheck: {file}: the file changed while the book was being measured")
-        io.Error(cause) => Log.line("levelcheck: {file}: {cause.reason}")
+        Changed(_) => fail Refusal { file, reason: :changed }
+        io.Error(cause) => fail Refusal { file, reason: :unreadable(cause.reason) }
       }
-
-      return none
     }
   }
-
-  book
 }

@@ -1,5 +1,6 @@
 import cli
 import io
+import system
 import ./audio_file
 import ./book { is_book_of, read_book, was_file_refused }
 import ./chapter { Chapter }
@@ -49,6 +50,10 @@ const gain_found: u8 = 0
 const no_gain: u8 = 1
 const bad_input: u8 = 2
 const output_lost: u8 = 3
+
+fn stop(code: u8, message: LogLine) -> u8 {
+  io.report(code, "{system.unquoted_line(program)}: {message}")
+}
 
 fn refuse(message: LogLine) -> u8 { cli.report(cli.invalid(program, message)) }
 
@@ -151,10 +156,13 @@ fn main() -> u8 {
     skips_padding: options.skip_padding,
   }
 
-  book = read_book(options.files, settings) else return bad_input
+  book = read_book(options.files, settings) catch refusal {
+    return stop(bad_input, refusal.message())
+  }
+
   findings = report.of(book, options.limits(), options.skip_padding)
   io.write_stdout(findings.text) catch e {
-    return io.report(output_lost, "levelcheck: the report is incomplete: {e}")
+    return stop(output_lost, "the report is incomplete: {e}")
   }
 
   if findings.has_gain { gain_found } else { no_gain }

@@ -1,9 +1,25 @@
 // Why a file is refused, and the words for each reason.
 
+import cli
+import system { FsError }
 import ./formats { OtherFormat }
 import ./pcm { Depth }
 import ./timing { SampleRate }
 import ./wav { Fault }
+
+// A file that stops the run.
+pub data Refusal { file: cli.File, reason: Reason }
+
+pub fn Refusal.message(self) -> LogLine { "{@file}: {@reason.message()}" }
+
+pub type Reason = unreadable(FsError) | unusable(Unusable) | changed
+
+table Reason.message(self) -> LogLine {
+  :unreadable(:not_file) => "this is not a regular file. Save the chapter to a file first"
+  :unreadable(cause)     => "{cause}"
+  :unusable(problem)     => problem.message()
+  :changed               => "the file changed while the book was being measured"
+}
 
 // The options that a raw chapter may lack.
 pub table Missing | options: LogLine {
@@ -23,7 +39,7 @@ pub type Unusable =
   | too_short
   | too_padded
 
-pub table Unusable.message(self) -> LogLine {
+table Unusable.message(self) -> LogLine {
   :other_format(format) => "this is {format.with_article} file, and its header would be measured as sound"
   :bad_wav(fault)       => "this WAV file is {fault.word}: {fault.detail}"
   :other_rate(rate)     => "this WAV file's rate is {rate} Hz, which isn't what --rate says"
