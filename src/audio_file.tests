@@ -78,11 +78,11 @@ test "audio that only resembles a WAV header is measured" {
   expect read_bytes(audio, :bits_8, 1).sample_count == audio.size
 }
 
-test "a WAV header is refused even with nothing after it" {
+test "a WAV's signature with nothing after it is an incomplete WAV, and not raw audio" {
   expect read_bytes("RIFF....WAVE", each(Depth.all), 1) fails Unusable.bad_wav(:wrong_length)
 }
 
-test "the 64-bit and big-endian forms of WAV are refused too" {
+test "the 64-bit and big-endian forms of WAV are unsupported, and not raw audio" {
   tag = each("RF64", "BW64", "RIFX")
   expect read_bytes("{tag}....WAVEds64", :bits_16, 1) fails Unusable.bad_wav(:not_riff)
   expect read_bytes("{tag}....wave", :bits_16, 1).sample_count == 6
@@ -115,7 +115,9 @@ fn begins_with(bytes: [u8], signature: Str) -> Bool {
   true
 }
 
-fn expect_refused_just_for_a_signature(bytes: [u8]) {
+// Only bytes with no signature are measured as raw. Those with WAV's are read as a WAV, and none
+// that's passed here is a good one.
+fn expect_read_by_its_signature(bytes: [u8]) {
   if signatures.first_where(((signature, _)) => begins_with(bytes, signature))
       is some((_, format)) {
     if format is :other(other) {
@@ -132,15 +134,15 @@ fn expect_refused_just_for_a_signature(bytes: [u8]) {
 
 test "a signature has to be whole and exact, and the first that matches counts" {
   (signature, _) = each(signatures)
-  for size in 1..=signature.size { expect_refused_just_for_a_signature(signature.bytes[..size]) }
-  expect_refused_just_for_a_signature(".{signature}")
-  expect_refused_just_for_a_signature(signature.replace("....", "ftyp") + "ftyp")
+  for size in 1..=signature.size { expect_read_by_its_signature(signature.bytes[..size]) }
+  expect_read_by_its_signature(".{signature}")
+  expect_read_by_its_signature(signature.replace("....", "ftyp") + "ftyp")
 
   for at in 0..signature.size {
     for byte in 0..256 {
       var bytes = copy signature.bytes
       bytes[at] = u8(byte)
-      expect_refused_just_for_a_signature(bytes)
+      expect_read_by_its_signature(bytes)
     }
   }
 }

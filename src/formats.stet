@@ -17,7 +17,8 @@ spec fn has_at(contents: [u8], at: Size, tag: Str) -> Bool {
   contents.size >= at + tag.size and contents[at..at + tag.size] == tag.bytes
 }
 
-// The format of a file with these contents, or none if it's taken to be raw.
+// The format whose signature begins these contents, or none. A file with none is taken to be raw,
+// unless it's named as a WAV.
 pub spec fn format_of(contents: [u8]) -> Format? {
   // WAV's usual tag is "RIFF". "RF64" and "BW64" allow files of over 4 GB, and "RIFX" is
   // big-endian.
