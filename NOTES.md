@@ -36,10 +36,6 @@ None.
     even with the same value.
 
 ## Other rules
-### Options
-- A limit has to be from -1000 to 0 dB, since a higher one would allow clipping. One with more than
-  two decimal places is refused, and not rounded.
-
 ### Files
 - A file that isn't a WAV, and has several faults, is refused for the first of these: it has another
   format's signature; it's named as a WAV; it lacks `--rate` or `--bits`; it ends partway through a

@@ -1,13 +1,26 @@
 # levelcheck
 
-Measures the loudness, peak and noise floor of audiobook chapters, and then finds one volume change
-that meets a publisher's limits, or shows why none can.
+An audiobook's publisher sets limits on how loud and how noisy each chapter may be. levelcheck measures
+your chapters before you deliver them. It then finds one volume change that puts the whole book within
+those limits, or shows why none can. It only reads your files, so you make the change in your editor.
 
-## Running it
-`stet build` writes the program to tmp/main. A chapter is a WAV file, in mono or stereo, or a file of
-raw audio. This makes two WAVs, and checks them:
+## What it measures
+Audio is a series of numbers, called samples. Levels are in decibels (dB), where 0 dB is the largest
+possible sample. Anything quieter is negative, and half the size is about 6 dB lower.
+
+- The **RMS** is a chapter's average loudness. It's the root of the mean of its samples' squares.
+- The **peak** is the level of the sample that's furthest from zero.
+- The **noise floor** is the RMS of the chapter's quietest half second, wherever that starts. That's
+  usually a pause, so it tells you how noisy the room is.
+- A **gain** is a change of volume, in whole tenths of a decibel. It moves all three levels by the same
+  amount, so turning up a quiet chapter turns up its noise too.
+
+## Checking a book
+A chapter is a WAV file, in mono or stereo, or a file of raw audio. From this folder, build the program,
+and make two WAVs to try it on:
 
 ```sh
+stet build
 python3 -c '
 import struct, wave
 for name, channels in [("one.wav", [1500]), ("two.wav", [2000, 1800])]:
@@ -16,7 +29,12 @@ for name, channels in [("one.wav", [1500]), ("two.wav", [2000, 1800])]:
     with wave.open(name, "wb") as file:
         file.setparams((len(channels), 2, 44100, 0, "NONE", ""))
         file.writeframes(speech * 200000 + pause * 40000 + speech * 200000)'
+```
 
+Give it your publisher's four limits, and all of the chapters. These limits ask for an RMS from -23 to
+-18 dB, peaks under -3 dB and a noise floor under -60 dB:
+
+```sh
 tmp/main --min-rms -23 --max-rms -18 --max-peak -3 --max-noise -60 one.wav two.wav
 ```
 ```text
@@ -29,7 +47,18 @@ Recommended gain: +5.5 dB
 Every chapter meets every limit at any gain from +4.3 dB to +6.7 dB.
 ```
 
-With `--max-noise -66`, no gain works, and the report ends like this:
+Each channel counts as a chapter, and has its own row. `Quietest at` is where the noise floor was
+measured, and `With no gain` names the limits that the chapter breaks as it is now. Here the book is too
+quiet, and turning all of it up by 5.5 dB mends that. The recommended gain is the middle of those that
+pass, unless the book already passes, and then it's no change.
+
+With a stricter limit on noise, no gain works:
+
+```sh
+tmp/main --min-rms -23 --max-rms -18 --max-peak -3 --max-noise -66 one.wav two.wav
+```
+
+The report then ends like this:
 
 ```text
 No gain in whole tenths of a decibel meets every limit. These conflict:
@@ -43,51 +72,93 @@ two.wav (right)  noise under -66.00 dB   +2.7 dB or lower
 
 Each "or higher" line conflicts with at least one "or lower" line, and the reverse.
 
-- Limits are in dB, to at most two decimal places. RMS may be at either end of its range, but the
-  peak and the noise floor have to be under their ceilings.
-- The noise floor is the RMS of the quietest 500 ms. For another length, add `--window 2s`. If
-  your editor pads its exports with digital silence, add `--skip-padding`.
-- A publisher's meter may disagree. The peak is that of the samples, and not a true peak, which can be
-  higher between them. A constant offset counts toward every level, including the noise floor.
-- An option that takes a value is refused if you give it twice, even with the same value.
-- A book that already passes gets no change. Any other gets the middle of the gains that pass.
+An hour of audio at 44,100 Hz takes about a second for each channel, and about 1 MB of memory.
+
+## Cautions
+A pass can mislead you in these ways.
+
+**The file may not be the whole chapter.** A gain that suits part of a chapter could clip the rest.
+- Let your exports finish first. A chapter is refused if, during the run, it's removed or replaced, or
+  its size or its time of last change moves. A change that keeps the file's size and time is missed,
+  which can happen when an editor has it mapped into memory. An export that writes nothing during the
+  run is missed too.
+- Check `Length`. A raw file that was cut between two samples still gets a verdict, and so does an
+  unfinished WAV whose header matches what's been written so far.
+- A failed copy can have its full length, with zeros in place of part of the chapter. With
+  `--skip-padding`, an unusually long `Start pad` or `End pad` can mean that this has happened.
+
+**Raw audio is taken on trust,** since nothing in it says how it's stored.
+- A wrong `--bits` or `--rate` can give a raw chapter a believable pass, and only `Length` shows it.
+- Raw audio that's stereo, unsigned, big-endian or floating point can't be recognized, and gives false
+  levels. So do 24-bit samples in the low three bytes of four, and an MP3 with no tag.
+- A WAV that's cut off inside its first 12 bytes is taken to be raw, unless its name ends in `.wav`.
+
+**Silence can hide a noisy room.**
+- A noise floor of `-inf` is a stretch of nothing but zeros. It passes, but says nothing of the room, and
+  the report points that out. If your editor pads its exports with zeros, add `--skip-padding`.
+- A muted breath or dithered padding can lower the noise floor too, even with that option, since only
+  exact zeros are padding or silence. You're warned if the quietest stretch is mostly zeros. But stronger
+  dither, or a muted gap of up to half the stretch, can hide noise with no warning.
+- Padding always counts toward the RMS, so a lot of it can make a loud chapter pass.
+
+**What you deliver may measure differently.**
 - A gain is judged as an exact multiplication. Your editor will round or dither the samples, so check
   the exported files again.
-- Let your exports finish first. A chapter that changes during the run is refused.
-- A chapter has to be a regular file, or a link to one. A pipe, a device or a socket is refused, so
-  have a converter save its output first.
-- The exit code is 0 if a gain passes, 1 if none does, 2 for a bad option or file, and 3 if the report
-  couldn't be written.
+- A publisher's meter may disagree. The peak here is that of the samples, and not a true peak, which can
+  be higher between them. A constant offset counts toward every level, including the noise floor.
 
-An hour of audio takes about a second for each channel, and only one window of each is in memory at a
-time.
+## Details
+### Options and exit codes
+- A limit is from -1000 to 0 dB, since a higher one would allow clipping. One with more than two decimal
+  places is refused, and not rounded.
+- The RMS may be at either end of its range, but the peak and the noise floor have to be under their
+  ceilings.
+- The *window* is the length of the stretch that the noise floor is measured over. For another length
+  than 500 ms, add an option such as `--window 2s`. It's rounded up to whole samples at each chapter's
+  own rate. One window of each channel is kept in memory, so a longer one needs more.
+- An option that takes a value is refused if you give it twice, even with the same value. You may repeat
+  `--skip-padding` or a file.
+
+| Exit code | Meaning |
+|-|-|
+| 0 | A gain passes. |
+| 1 | No gain passes. |
+| 2 | An option is wrong, or a file is refused. The run stops at the first, with no report. |
+| 3 | The report couldn't be written. |
+| 102 | The program ran out of memory. |
+
+### The report
+A level is printed as the nearest hundredth, unless that's on the wrong side of a limit. So an RMS of
+-17.999 dB prints as -17.99 if the most allowed is -18. Times are cut to whole milliseconds. Of equally
+quiet stretches, the first is reported.
+
+If more than half of the samples in a channel's quietest stretch are zero, but not all, a warning follows
+the first table and any note on `-inf`:
+
+```text
+two.wav (left): the quietest stretch is mostly zeros, so the room may be noisier.
+```
+
+The zeros needn't be adjacent. You're warned with or without `--skip-padding`, and a warning changes no
+level, verdict or exit code.
 
 ### Padding
-Digital silence at the ends of a chapter hides the room's noise. A channel's *padding* is the run of
-zero samples at its start and the run at its end, however short or long. With `--skip-padding`, the
-noise floor is the quietest stretch that lies wholly between the two, in a raw or a WAV chapter.
+A channel's *padding* is the run of zero samples at its start and the run at its end, however short or
+long. With `--skip-padding`, the noise floor is the quietest stretch that lies wholly between the two, in
+a raw or a WAV chapter.
 
 - Only the noise floor skips it. The RMS, the peak, `Length` and `Quietest at` go by the whole file, as
   you'll deliver it.
 - The table gains two columns after `Length`. `Start pad` and `End pad` say how much was skipped at each
-  end, cut to milliseconds, or `0:00.000` for none. **An unusually long one can mean a failed copy,** with
-  zeros in place of part of the chapter. Its gain could clip the real one.
+  end, or `0:00.000` for none.
 - Zeros between sounds aren't padding, so a whole window of them still gives `-inf`.
 - Each channel has its own padding. One of nothing but zeros has none, and is reported as silent.
 - If less than a window lies between a channel's padding, the file is refused, and the message has the
   word `padding`.
 
-### Muted gaps
-A muted breath or dithered padding can hide the room's noise too. If more than half of the samples in a
-channel's reported quietest stretch are zero, but not all, a warning follows the first table and any
-note on `-inf`:
-
-```text
-one.wav (left): the quietest stretch is mostly zeros, so the room may be noisier.
-```
-
-The zeros needn't be adjacent. You're warned with or without `--skip-padding`, and the verdict and the
-exit code stay the same. **Fewer zeros, or stronger dither, can still hide noise with no warning.**
+### Files
+A chapter has to be a regular file, or a link to one. A pipe, a device or a socket is refused, so have a
+converter save its output first.
 
 ### WAV files
 A file that begins `RIFF`, any 4 bytes, then `WAVE` is read as a WAV, whatever its name.
@@ -112,9 +183,16 @@ for its padding.
 
 ### Raw files
 A raw chapter is one channel of signed, little-endian samples of 8, 16, 24 or 32 bits, with no header.
-It needs both `--rate` and `--bits`. A book may mix raw and WAV chapters:
+It needs both `--rate`, the number of samples in a second, and `--bits`. A book may mix raw and WAV
+chapters. This makes a raw one, and checks it with the two WAVs from above:
 
 ```sh
+python3 -c '
+import struct
+speech, pause = struct.pack("<h", 1700), struct.pack("<h", 12)
+with open("three.raw", "wb") as file:
+    file.write(speech * 200000 + pause * 40000 + speech * 200000)'
+
 tmp/main --rate 44100 --bits 16 --min-rms -23 --max-rms -18 --max-peak -3 --max-noise -60 \
   one.wav two.wav three.raw
 ```
@@ -136,15 +214,12 @@ The match is exact, the first that matches counts, and the file's name plays no 
 
 A file's name matters in just one case. If it has no known signature, and the name that you give ends in
 `.wav`, in any mix of capitals, it's refused as `damaged`, since it may be an unfinished WAV. Rename a
-raw chapter that has such a name.
-
-Anything else is taken to be raw, even a WAV by another name that's cut off inside its first 12 bytes.
-**An MP3 with no tag, and raw audio that's stereo, unsigned or big-endian, can't be recognized, and give
-false levels.**
+raw chapter that has such a name. Anything else is taken to be raw.
 
 ## What's proved
-These hold for every book, and for the text that the command prints. Where they speak of a file's
-contents, they suppose that it doesn't change while it's read. Each channel counts as a chapter.
+The Stet compiler proves that these hold for every book, and for the text that the command prints. Where
+they speak of a file's contents, they suppose that it doesn't change while it's read. Each channel counts
+as a chapter.
 
 **Measuring**
 - The report is on every channel of all the files that you named, in order, under the limits that you
@@ -193,12 +268,7 @@ The claims on `main` tie these together. src/promises.stet says what the report'
 `layout_of` in src/wav.stet says what a good WAV is.
 
 ### Where the proofs stop
-- They're about the file as it is, which may not be the whole chapter. A raw file that was cut between
-  two samples still gets a verdict, and so does an unfinished WAV whose header matches what's been
-  written so far, or a copy that ends in zeros. Check `Length` and, with `--skip-padding`, `End pad`.
-- Only exact zeros are padding or silence. So dither, or a muted gap of up to half the window, can still
-  hide a noisy room with no warning.
-- They take a gain to be an exact multiplication, without your editor's rounding or dither.
+- They're about the samples that a file holds, so they rule out nothing that's under "Cautions".
 - They start from the options as Stet's library parses them, and from the bytes that it reads. They
   take its word for which files are regular, and for how a file's name is spelled.
 - They end at the cells of each table, and take the library's word for laying those out and for
@@ -207,21 +277,23 @@ The claims on `main` tie these together. src/promises.stet says what the report'
 - They don't show that a run finishes. Arithmetic that isn't proved to fit is checked at run time, and
   a failed check or a lack of memory stops the run.
 
-### Only tested
-- Parsing the command line, its defaults, that an option with a value can't be given twice, and the exit
-  code when it's rejected.
-- That the check for changes refuses a file that has changed, and passes one that hasn't.
-- That pipes, devices and sockets are refused at once and left unread, and that links are followed.
-- The messages on standard error, which say why a file was refused, and that the first bad file is the
-  one reported.
-- That `excess` agrees with the logarithm.
-- That a printed level is the *nearest* hundredth on the right side of its limits.
-- That of equally quiet stretches, the first is reported.
-- That memory doesn't grow with the padding.
-- The tables' headings and layout, and the spelling of numbers and file names.
+## What's only tested
+- The command line is parsed with the right defaults, an option with a value can't be given twice, and a
+  command line that's rejected exits with 2.
+- The check for changes refuses a file that has changed, within the limits under "Cautions", and passes
+  one that hasn't.
+- Pipes, devices and sockets are refused at once and left unread, and links are followed.
+- The message on standard error says why a file was refused, and names the first bad file.
+- `excess` agrees with the logarithm.
+- A printed level is the *nearest* hundredth on the right side of its limits.
+- Of equally quiet stretches, the first is reported.
+- Memory doesn't grow with the padding.
+- The tables have the right headings and layout, and numbers and file names are spelled correctly.
 
 Generated books, both raw and WAV, are run through the whole command at each depth, with and without
 `--skip-padding`, and compared with the plain model in src/model.tests. The scripts in test/ run the
 built program on an hour of audio, on an hour of padding, on a ten-minute window, on WAVs that Python
 wrote, on a WAV of 4 GB, on a chapter that changes during the run, on real pipes, devices and sockets,
 and on tones that are checked again once the gain is applied.
+
+To run all of these checks, use `stet prove --thorough` and then `stet test --thorough --scripts`.
