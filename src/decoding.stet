@@ -70,6 +70,8 @@ inline fn add_each(
   while at <= bytes.size - depth.bytes {
     invariant at == (meter.heard.size - old meter.heard.size) * block_size + channel * depth.bytes
     invariant (meter.heard.size - old meter.heard.size) * block_size <= bytes.size
+
+    // The meter has heard this channel's sample from each block so far.
     invariant every i in 0..meter.heard.size - old meter.heard.size {
       meter.heard[old meter.heard.size + i]
         == pcm.sample_in(bytes, encoding, channel, i * block_size)

@@ -3,7 +3,7 @@
 part proofs/meter
 
 import ./padding {
-  Padding, SoundBounds, is_padding, is_skipped, noise_end, noise_length, noise_start, padding_after,
+  Padding, SoundBounds, is_padding, is_skipped, noise_end, noise_length, noise_start,
 }
 import ./pcm { Sample }
 import ./ring { Ring, zeros_in }

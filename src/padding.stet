@@ -1,7 +1,5 @@
 // Finds the zeros at a channel's start and end, which --skip-padding leaves out of the noise floor.
 
-part proofs/padding
-
 import ./pcm { Sample }
 
 // The number of samples that were skipped at each end.
@@ -71,7 +69,6 @@ pub inline fn SoundBounds.add(edit self, sample: Sample, count: Int) {
   proved require count == @heard.size + 1
   claim @heard == old @heard + [sample]
 
-  proof padding_after(@heard, sample)
   if sample != 0 { @end = count } else if not @has_begun() { @start = count }
   @heard = proof_only(@heard + [sample])
 }

@@ -41,7 +41,6 @@ proof fn heard_in_parts(
       have_heard(meters, contents[start..cut + size], encoding)
     }
   } by {
-    prove contents[start..cut + size][cut - start..] == contents[cut..cut + size]
     prove every channel, meter in meters {
       pcm.encodes(contents[start..cut + size], encoding, channel, meter.heard)
     } by {
